@@ -1,0 +1,63 @@
+// A machine's memory, which logs the pages that are written, as a hypervisor's dirty log does.
+//
+// The log has one bit for each page, so a write costs one more bit to set, and the log of 256 MiB
+// is 8 KiB and stays in the processor's nearest cache.
+import bitset { BitSet }
+
+pub const words_per_page = 512
+pub const page_bytes = words_per_page * 8
+
+pub type Page = [u64; words_per_page]
+pub type Slot = Int where 0 <= it < words_per_page  // A word's position in its page.
+
+pub type Memory { pub readonly pages: List<Page>, pub readonly written: BitSet = BitSet.new() }
+
+pub fn Memory.zeroed(page_count: Size) -> Memory {
+  Memory { pages: List.filled(page_count, [u64(0); words_per_page]) }
+}
+
+// Whether the log has kept what it had, and accounts for every page that differs from `earlier`.
+pub spec fn Memory.has_logged_changes_since(self, earlier: Memory) -> Bool {
+  @pages.size == earlier.pages.size and every page in 0..@pages.size {
+    @written.has(page) or (not earlier.written.has(page) and @pages[page] == earlier.pages[page])
+  }
+}
+
+pub inline fn Memory.load(self, page: Size, slot: Slot) -> u64 { @pages[page][slot] }
+
+pub inline fn Memory.store(edit self, page: Size, slot: Slot, value: u64) {
+  claim @has_logged_changes_since(old self)
+
+  @written.add(page)
+  @pages[page][slot] = value
+}
+
+// Rewrites a run of words in one page, each from its old value and `salt`. A stale word therefore
+// stays wrong when it's rewritten, so later work can't hide a page that a migration missed.
+pub inline fn Memory.stir(edit self, page: Size, first: Slot, count: Size, salt: u64) {
+  require first + count <= words_per_page
+  claim @has_logged_changes_since(old self)
+  claim every other in 0..@pages.size { other == page or @pages[other] == (old @pages)[other] }
+
+  @written.add(page)
+  edit words = @pages[page]
+  for slot in first..first + count {
+    words[slot] = words[slot].rotate_left(7) +% salt +% u64(slot)
+  }
+}
+
+// Stores a page that came from another machine. That isn't the guest's write, so it isn't logged.
+pub fn Memory.receive(edit self, page: Size, contents: Page) { @pages[page] = contents }
+
+// Moves the logged pages into `dirty`, and returns how many the log had.
+pub fn Memory.collect_written(edit self, edit dirty: BitSet) -> Size {
+  claim @pages == old @pages
+  claim every page: Size {
+    dirty.has(page) == ((old dirty).has(page) or (old @written).has(page))
+  }
+
+  count = @written.count()
+  dirty.add_all(@written)
+  @written.clear()
+  count
+}
