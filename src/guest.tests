@@ -1,0 +1,61 @@
+import bitset { BitSet }
+
+// A guest whose log is empty.
+fn booted(page_count: Size, workload: Workload, rate: Rate, seed: u64 = 1) -> Guest {
+  var guest = Guest.boot(page_count, 10ms, Registers { workload, rate, random: seed })
+  var dirty = BitSet.new()
+  _ = guest.memory.collect_written(edit dirty)
+  guest
+}
+
+type FewPages = Int where min_pages <= it <= 80
+
+test "the log has just the pages that changed, and none of the control loop's" (
+  page_count: FewPages,
+  workload: Workload,
+  rate: u8,
+  seed: u64,
+) {
+  before = booted(page_count, workload, rate, seed)
+  var guest = copy before
+  guest.work(1s, 0)
+  for page in 0..page_count {
+    has_changed = guest.memory.pages[page] != before.memory.pages[page]
+    expect guest.memory.written.has(page) == has_changed
+    expect page >= control.page_count or not has_changed
+  }
+}
+
+test "throttling takes away its share of the writes, even at under one a tick" (
+  throttle: Throttle,
+) {
+  var guest = booted(min_pages, :flood, 100)
+  for _ in 0..1000 { guest.work(1ms, throttle) }
+  expect guest.registers.writes_done == 100 - throttle
+}
+
+test "the historian and the camera write in order, and wrap around" {
+  var historian = booted(min_pages, :historian, 17)
+  historian.work(1s, 0)
+  expect historian.memory.written.list() == [4, 5, 6]
+  for _ in 0..10 { historian.work(1s, 0) }
+  expect historian.memory.written.count() == 12
+
+  var camera = booted(min_pages, :camera, 50)
+  camera.work(1s, 0)
+  expect camera.memory.written.list() == [4, 5, 6]
+}
+
+test "the database has hot pages, and the flood doesn't" {
+  var database = booted(4 + 320, :database, 200), flood = booted(4 + 320, :flood, 200)
+  database.work(1s, 0)
+  flood.work(1s, 0)
+  expect database.memory.written.count_in(4, 24) == 20
+  expect 10 <= database.memory.written.count_in(24, 324) <= 30
+  expect flood.memory.written.count() > 130
+}
+
+test "no two pages are alike after a boot" {
+  pages = booted(64, :idle, 0).memory.pages
+  expect Set.of(pages.map(page => page[100])).size == 64
+}
