@@ -1,0 +1,104 @@
+// The furnace and the two machines that are wired to it, in virtual time.
+//
+// The furnace's selector switch sends the tick to one machine, and takes commands from only that
+// one. It has its own wiring, so it works whatever happens to the link between the machines.
+import bitset { BitSet }
+import ./furnace { Command, Furnace, Tick }
+import ./guest { Guest, Throttle }
+import ./memory { Memory }
+
+pub type Machine = original | spare
+
+pub data Received { from: Machine, command: Command }
+
+// Between calls, it stands just after a control tick, or at the end of a pause that began there.
+pub type Plant {
+  pub readonly tick: Tick,
+  pub readonly furnace: Furnace,
+  pub readonly original: Guest,
+  pub readonly spare: Guest,
+  pub readonly selector: Machine = :original,
+  pub readonly received: List<Received> = [],  // What the furnace was told, at each tick so far.
+  pub readonly paused_for: Duration = 0s,      // How long the guest has been paused since the tick.
+}
+  // A pause never reaches the next tick.
+  claim 0s <= @paused_for < @tick
+
+  // Once the spare has driven the furnace, the original never does again.
+  claim every at, entry in @received {
+    if entry.from == :spare {
+      @selector == :spare and every later in at..@received.size { @received[later].from == :spare }
+    }
+  }
+
+pub fn Plant.new(take original: Guest, take furnace: Furnace, tick: Tick) -> Plant {
+  Plant { tick, furnace, original, spare: Guest { memory: Memory.zeroed(0) } }
+}
+
+// Runs the selected machine's background job up to the next tick, and then its control loop.
+pub fn Plant.advance(edit self, throttle: Throttle) {
+  // The furnace gets exactly one command, and it's from the selected machine.
+  claim @received.size == (old @received).size + 1
+  claim @received[..@received.size - 1] == old @received
+  claim @received[@received.size - 1].from == @selector and @selector == old @selector
+
+  // The other machine stands still.
+  claim if @selector == :original { identical(@spare, old @spare) }
+  claim if @selector == :spare { identical(@original, old @original) }
+
+  claim @original.memory.has_logged_changes_since(old @original.memory)
+  claim @paused_for == 0s and @tick == old @tick
+
+  edit guest = if @selector == :original { @original } else { @spare }
+  guest.work(@tick - @paused_for, throttle)
+  command = guest.control(@furnace.read_sensors())
+  @furnace.obey(command, @tick)
+  @received.push(Received { from: @selector, command })
+  @paused_for = 0s
+}
+
+// Runs at full speed until the first tick that's at least this far off.
+pub fn Plant.run_for(edit self, time: Duration) {
+  for _ in 0..time.micros().ceil_div(@tick.micros()) { @advance(0) }
+}
+
+pub fn Plant.pause(edit self, length: Duration) {
+  proved require 0s <= length and @paused_for + length < @tick
+
+  @paused_for += length
+}
+
+// Gives the spare blank memory of the original's size.
+pub fn Plant.prepare_spare(edit self) {
+  proved require @selector == :original
+
+  @spare = Guest { memory: Memory.zeroed(@original.memory.pages.size) }
+}
+
+// Moves the original's log of written pages into `dirty`, and returns how many it had.
+pub fn Plant.collect_written(edit self, edit dirty: BitSet) -> Size {
+  @original.memory.collect_written(edit dirty)
+}
+
+pub fn Plant.copy_page(edit self, page: Size) {
+  proved require @selector == :original
+
+  @spare.memory.receive(page, @original.memory.pages[page])
+}
+
+pub fn Plant.copy_registers(edit self) {
+  proved require @selector == :original
+
+  @spare.registers = @original.registers
+}
+
+pub spec fn Plant.has_exact_copy(self) -> Bool {
+  @spare.memory.pages == @original.memory.pages and @spare.registers == @original.registers
+}
+
+// Throws the selector, which nothing else does.
+pub fn Plant.hand_over(edit self) {
+  proved require @has_exact_copy()
+
+  @selector = :spare
+}
