@@ -1,0 +1,39 @@
+// The link from the original to the spare. It carries one message at a time, which is a batch of
+// pages, and the spare acknowledges each.
+import ./memory { page_bytes }
+
+const header_bits = 64 * 8                  // The last message's header has the registers in it.
+const bits_per_page = (page_bytes + 8) * 8  // A page travels with its number.
+
+pub type Megabits = Int where 1 <= it <= 1_000_000
+pub type Latency = Duration where 0s <= it <= 1s, "has to be from 0s to 1s"
+
+pub data Link {
+  megabits: Megabits,        // Per second, which is also bits per microsecond.
+  latency: Latency,          // In each direction.
+  cut_at: Duration? = none,  // Nothing arrives from this time on.
+}
+
+// The sender can't tell the last two apart.
+pub type Fate = acknowledged | acknowledgment_lost | lost
+
+// The time from starting to send a message until its acknowledgment is back.
+pub fn Link.round_trip(self, pages: Size) -> Duration {
+  (header_bits + pages * bits_per_page).ceil_div(@megabits) * 1us + @latency * 2
+}
+
+// The most pages whose round trip takes no longer than `time`, or 0 if not even one's does.
+pub fn Link.pages_within(self, time: Duration) -> Size {
+  require 0s <= time <= 1s
+  claim every pages in 1..1 << 32 { (pages <= result) == (@round_trip(pages) <= time) }
+
+  bits = (time - @latency * 2).micros() * @megabits - header_bits
+  max(bits, 0) / bits_per_page
+}
+
+pub fn Link.fate(self, sent_at: Duration, pages: Size) -> Fate {
+  cut_at = @cut_at else return :acknowledged
+  acknowledged_at = sent_at + @round_trip(pages)
+  if acknowledged_at < cut_at { return :acknowledged }
+  if acknowledged_at - @latency < cut_at { :acknowledgment_lost } else { :lost }
+}
