@@ -1,0 +1,86 @@
+// Decides what a migration does after each round. It sees only counts of pages.
+import ./guest { Throttle }
+
+pub type Decision =
+  | pause       // What's left fits in the pause.
+  | shorten     // It fits, but the working set says that one more round would shorten the pause.
+  | copy_again  // The rounds are shrinking.
+  | throttle    // They aren't, so the background job is slowed down.
+  | retry       // They aren't, and it can't be slowed any more. The next round may be luckier.
+  | give_up
+
+const max_retries = 2
+
+type Retries = Int where 0 <= it <= max_retries
+
+pub type Policy {
+  pub readonly pause_capacity: Size,  // The most pages that can cross during a pause.
+  pub readonly max_throttle: Throttle,
+  pub readonly throttle: Throttle = 0,
+  smallest_left: Size,  // Since the throttle last changed.
+  retries_left: Retries = max_retries,
+  may_shorten: Bool = true,
+}
+  claim @throttle <= @max_throttle
+
+pub fn Policy.new(page_count: Size, pause_capacity: Size, max_throttle: Throttle) -> Policy {
+  Policy { pause_capacity, max_throttle, smallest_left: page_count }
+}
+
+// Gets smaller with each round that isn't the last, so the rounds can't go on forever.
+pub spec fn Policy.patience(self) -> Int {
+  claim result >= 0
+
+  stage = 2 * (100 - @throttle) + Int(@may_shorten)
+  (stage * (1 << 57) + @smallest_left) * (max_retries + 1) + @retries_left
+}
+
+// `left` is how many pages are dirty now, and `working_set` is how many the guest writes in a tick.
+pub fn Policy.decide(edit self, left: Size, working_set: Size) -> Decision {
+  claim (result is :pause | :shorten) == (left <= @pause_capacity)
+  claim if result is :give_up { @throttle == @max_throttle }
+  claim if result is not :pause | :give_up { @patience() < (old self).patience() }
+  claim if result is :throttle { @throttle > old @throttle } else { @throttle == old @throttle }
+  claim @pause_capacity == old @pause_capacity and @max_throttle == old @max_throttle
+
+  if left <= @pause_capacity {
+    if not (@may_shorten and is_well_below(working_set, left)) { return :pause }
+    @may_shorten = false
+    return :shorten
+  }
+
+  // With no throttle in reserve, even slow progress is worth going on with.
+  can_throttle = @throttle < @max_throttle
+  is_shrinking = if can_throttle {
+    is_well_below(left, @smallest_left)
+  } else {
+    left < @smallest_left
+  }
+
+  if not is_shrinking and not can_throttle {
+    if @retries_left == 0 { return :give_up }
+    @retries_left -= 1
+    return :retry
+  }
+
+  @smallest_left = left
+  @retries_left = max_retries
+  if is_shrinking { return :copy_again }
+
+  @throttle = min(harder_throttle(@throttle, working_set, @pause_capacity), @max_throttle)
+  :throttle
+}
+
+// Whether it's smaller by more than an eighth.
+fn is_well_below(pages: Size, other: Size) -> Bool { 8 * pages < 7 * other }
+
+// Aims for a working set that fills half of the pause, supposing that it shrinks in step with the
+// job's speed. A job that rewrites the same pages shrinks less, and is throttled again later.
+fn harder_throttle(throttle: Throttle, working_set: Size, pause_capacity: Size) -> Throttle {
+  require throttle < 100
+  claim result > throttle
+
+  speed = 100 - throttle
+  wanted = speed * pause_capacity / max(2 * working_set, 1)
+  100 - min(wanted, speed * 3 / 4)
+}

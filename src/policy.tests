@@ -1,0 +1,43 @@
+// Memory has 10,000 pages, and 100 fit in a pause.
+fn decisions(lefts: [Size], working_set: Size, max_throttle: Throttle) -> List<(Decision, Int)> {
+  var policy = Policy.new(10_000, 100, max_throttle), made = List<(Decision, Int)>()
+  for left in lefts {
+    decision = policy.decide(left, working_set)
+    made.push((decision, policy.throttle))
+  }
+
+  made
+}
+
+test "rounds that shrink are left alone until the rest fits" {
+  expect decisions([5000, 101, 100], 90, 99) == [(:copy_again, 0), (:copy_again, 0), (:pause, 0)]
+}
+
+test "a pause is put off only once, to shorten it" {
+  expect decisions([100, 100], 20, 99) == [(:shorten, 0), (:pause, 0)]
+}
+
+test "a round has to shrink by more than an eighth" {
+  expect decisions([8749], 200, 99) == [(:copy_again, 0)]
+  expect decisions([8750], 200, 99) == [(:throttle, 75)]
+}
+
+test "each throttle takes at least a quarter of the speed that's left" {
+  expect decisions([9000, 9000], 10, 99) == [(:throttle, 25), (:throttle, 44)]
+}
+
+test "a throttle is judged against the round that called for it" {
+  expect decisions([1000, 5000, 3000], 200, 99)
+    == [(:copy_again, 0), (:throttle, 75), (:copy_again, 75)]
+}
+
+test "at the highest throttle, it gives up after three rounds in a row with no progress" {
+  expect decisions([9000, 9000, 8999, 8999, 9500, 8999], 5000, 80) == [
+    (:throttle, 80),
+    (:retry, 80),
+    (:copy_again, 80),
+    (:retry, 80),
+    (:retry, 80),
+    (:give_up, 80),
+  ]
+}
