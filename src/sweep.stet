@@ -18,6 +18,10 @@ pub data Batch { pages: List<Size>, ends_round: Bool }
 // since a link that idled for part of each round would stall rounds that could have shrunk.
 pub fn Sweep.take_batch(edit self, limit: Size) -> Batch {
   claim result.pages.size <= limit
+  claim if limit > 0 and not result.ends_round {
+    @cursor > old @cursor and result.pages.has(@cursor - 1)
+  }
+
   claim every page: Size {
     if (old @dirty).has(page) { @dirty.has(page) or result.pages.has(page) }
   }

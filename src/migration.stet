@@ -1,0 +1,179 @@
+// Moves a running guest to the spare by copying its memory in rounds, and then pausing it.
+//
+// Just after each control tick, the original sends as many dirty pages as can be acknowledged by
+// the next one, while the guest runs on. The last message goes at the same point, with the guest
+// paused. All times count from the start of the migration.
+import bitset { BitSet }
+import ./control
+import ./guest { Throttle }
+import ./link { Link }
+import ./plant { Plant }
+import ./policy { Decision, Policy }
+import ./sweep { Sweep }
+
+const switch_time = 100us  // To suspend the guest, throw the selector and resume.
+
+pub data Round {
+  number: Int,
+  throttle: Throttle,
+  ended_at: Duration,
+  sent: Size,
+  left: Size,
+  working_set: Size,   // How many different pages the guest wrote in a tick, on average.
+  forecast: Duration,  // The pause if only the working set were left.
+  decision: Decision,
+}
+
+pub data Pause { began_at: Duration, length: Duration, pages: Size }
+
+pub type Outcome =
+  | handed_over(Pause)
+  | tick_too_short(shortest_pause: Duration)  // Not even the control loop's own pages would fit.
+  | guest_too_busy(Round)
+  | link_failed_in_round(number: Int, sent_at: Duration)
+  | link_failed_in_pause(Pause)
+
+// Calls `report` as each round ends.
+pub fn migrate(
+  edit plant: Plant,
+  link: Link,
+  max_throttle: Throttle,
+  report: fn(Round),
+) -> Outcome {
+  require plant.selector == :original, plant.paused_for == 0s
+  claim terminates
+  claim if result is :handed_over(_) { plant.has_exact_copy() }
+  claim (plant.selector == :spare) == (result is :handed_over(_))
+  claim if result is :handed_over(pause) | :link_failed_in_pause(pause) {
+    pause.length == plant.paused_for and pause.length < plant.tick
+  }
+
+  capacity = link.pages_within(plant.tick - switch_time - 1us)
+  if capacity < control.pages_written_per_tick {
+    return :tick_too_short(pause_length(link, control.pages_written_per_tick))
+  }
+
+  page_count = plant.original.memory.pages.size
+  var policy = Policy.new(page_count, capacity, max_throttle)
+  var transfer = Transfer { link, sweep: Sweep.over_all(page_count) }, number = 0
+  plant.prepare_spare()
+  _ = plant.collect_written(edit transfer.sweep.dirty)
+
+  loop {
+    invariant is_up_to_date(plant, transfer.sweep.dirty) and transfer.link == link
+    invariant plant.tick == old plant.tick and policy.pause_capacity == capacity
+
+    decreases policy.patience()
+
+    number += 1
+    throttle = policy.throttle
+    (sent, working_set) = transfer.copy_round(edit plant, throttle)
+      else return :link_failed_in_round(number, transfer.now)
+
+    remainder = transfer.sweep.dirty.list()
+    round = Round {
+      number,
+      throttle,
+      ended_at: transfer.now,
+      sent,
+      left: remainder.size,
+      working_set,
+      forecast: pause_length(link, working_set),
+      decision: policy.decide(remainder.size, working_set),
+    }
+
+    report(round)
+    match round.decision {
+      :pause => return transfer.finish(edit plant, remainder)
+      :give_up => return :guest_too_busy(round)
+      :shorten | :copy_again | :throttle | :retry => {}
+    }
+  }
+}
+
+fn pause_length(link: Link, pages: Size) -> Duration { switch_time + link.round_trip(pages) }
+
+// What's true just after each tick: the original drives, and the spare has every page but these.
+spec fn is_up_to_date(plant: Plant, dirty: BitSet) -> Bool {
+  (original, spare) = (plant.original.memory.pages, plant.spare.memory.pages)
+  plant.selector == :original
+    and plant.paused_for == 0s
+    and spare.size == original.size
+    and every page in 0..original.size { dirty.has(page) or spare[page] == original[page] }
+}
+
+type Transfer { link: Link, sweep: Sweep, now: Duration = 0s }
+
+// Returns the pages sent and the working set, or none if the link failed.
+fn Transfer.copy_round(edit self, edit plant: Plant, throttle: Throttle) -> (Size, Size)? {
+  proved require is_up_to_date(plant, @sweep.dirty)
+  proved require @link.round_trip(1) <= plant.tick
+  claim terminates
+  claim if result is not none { is_up_to_date(plant, @sweep.dirty) }
+  claim plant.selector == :original and plant.tick == old plant.tick and @link == old @link
+
+  batch_limit = @link.pages_within(plant.tick)
+  var sent = 0, written = 0, ticks = 0
+  loop {
+    invariant is_up_to_date(plant, @sweep.dirty) and plant.tick == old plant.tick
+
+    decreases plant.original.memory.pages.size - @sweep.cursor
+
+    batch = @sweep.take_batch(batch_limit)
+    if @link.fate(@now, batch.pages.size) is not :acknowledged { return none }
+    copy_pages(edit plant, batch.pages)
+
+    plant.advance(throttle)
+    @now += plant.tick
+    sent += batch.pages.size
+    written += plant.collect_written(edit @sweep.dirty)
+    ticks += 1
+    if batch.ends_round { return (sent, written.ceil_div(ticks)) }
+  }
+}
+
+// Pauses the guest and sends the rest. The original waits only until the acknowledgment is due, so
+// the pause is as long if the link fails as if it doesn't.
+fn Transfer.finish(self, edit plant: Plant, remainder: [Size]) -> Outcome {
+  proved require is_up_to_date(plant, @sweep.dirty)
+  proved require every page: Size {
+    if @sweep.dirty.has(page) { remainder.has(page) }
+  }
+
+  proved require pause_length(@link, remainder.size) < plant.tick
+  claim if result is :handed_over(_) { plant.has_exact_copy() }
+  claim (plant.selector == :spare) == (result is :handed_over(_))
+  claim if result is :handed_over(pause) | :link_failed_in_pause(pause) {
+    pause.length == plant.paused_for
+  }
+
+  pause = Pause {
+    began_at: @now,
+    length: pause_length(@link, remainder.size),
+    pages: remainder.size,
+  }
+
+  plant.pause(pause.length)
+
+  fate = @link.fate(@now, remainder.size)
+  if fate is not :lost {
+    copy_pages(edit plant, remainder)
+    plant.copy_registers()
+  }
+
+  if fate is not :acknowledged { return :link_failed_in_pause(pause) }
+  plant.hand_over()
+  :handed_over(pause)
+}
+
+fn copy_pages(edit plant: Plant, pages: [Size]) {
+  proved require plant.selector == :original
+  claim every page in pages { page < plant.original.memory.pages.size }
+  claim plant.spare.memory.pages.size == (old plant).spare.memory.pages.size
+  claim every page in 0..plant.spare.memory.pages.size {
+    source = if pages.has(page) { plant.original } else { (old plant).spare }
+    plant.spare.memory.pages[page] == source.memory.pages[page]
+  }
+
+  for page in pages { plant.copy_page(page) }
+}

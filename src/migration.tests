@@ -1,0 +1,161 @@
+import ./furnace { Furnace, Tick }
+import ./guest { Guest, Rate, Registers, Workload, min_pages }
+
+// With a tick of 1ms, this link carries 21 pages in a tick, and 18 in a pause.
+const small_link = Link { megabits: 800, latency: 60us }
+
+data Trial {
+  pages: Size = 200,
+  workload: Workload = :database,
+  rate: Rate = 8000,
+  seed: u64 = 1,
+  tick: Tick = 1ms,
+  link: Link = small_link,
+  max_throttle: Throttle = 99,
+}
+
+fn Trial.plant(self) -> Plant {
+  registers = Registers { workload: @workload, rate: @rate, random: @seed }
+  Plant.new(Guest.boot(@pages, @tick, registers), Furnace.new(@seed), @tick)
+}
+
+data Result { outcome: Outcome, rounds: List<Round>, plant: Plant }
+
+// Migrates, and checks the rules that hold however that ends.
+fn Trial.run(self) -> Result {
+  var plant = @plant(), rounds = List<Round>()
+  plant.run_for(@tick * 2)
+  outcome = migrate(edit plant, @link, @max_throttle, round => rounds.push(round))
+  expect plant.paused_for < @tick and rounds.all(round => round.throttle <= @max_throttle)
+
+  has_moved = outcome is :handed_over(_)
+  if has_moved {
+    expect plant.spare.memory.pages == plant.original.memory.pages
+    expect plant.spare.registers == plant.original.registers
+  }
+
+  ticks_before = plant.received.size
+  plant.run_for(@tick * 3)
+  var unmoved = @plant()
+  unmoved.run_for(@tick * (ticks_before + 3))
+  expect plant.received.map(entry => entry.command) == unmoved.received.map(entry => entry.command)
+  for at, entry in plant.received {
+    expect (entry.from == :spare) == (has_moved and at >= ticks_before)
+  }
+
+  Result { outcome, rounds, plant }
+}
+
+test "an idle guest's migration, worked by hand" {
+  // Five batches cover the 100 pages. The last has room for the control loop's two as well.
+  result = Trial { pages: 100, workload: :idle }.run()
+  length = 100us + 83us + 120us
+  expect result.outcome == :handed_over(Pause { began_at: 5ms, length, pages: 2 })
+  expect result.rounds == [
+    Round {
+      number: 1,
+      throttle: 0,
+      ended_at: 5ms,
+      sent: 102,
+      left: 2,
+      working_set: 2,
+      forecast: length,
+      decision: :pause,
+    },
+  ]
+}
+
+test "a guest that the link can outrun isn't throttled, and the forecast comes true" {
+  result = Trial { pages: 400, workload: :camera, rate: 8000 }.run()
+  expect result.rounds.size == 2 and result.rounds.all(round => round.throttle == 0)
+
+  // It writes eight pages in a tick, and the control loop two. The policy accepts a remainder
+  // that's up to an eighth above that.
+  expect result.rounds.all(round => round.working_set == 10 and round.forecast == 632us)
+  expect result.outcome is :handed_over(pause) and pause.pages is 10 | 11
+}
+
+test "a guest that outruns the link is throttled, and then moves" {
+  result = Trial { workload: :camera, rate: 40_000 }.run()
+  expect result.outcome is :handed_over(_)
+  expect result.rounds[0].throttle == 0 and result.rounds.any(round => round.throttle > 50)
+}
+
+test "a guest that can't be throttled enough stays, and gets its full speed back" {
+  var result = Trial { workload: :camera, rate: 40_000, max_throttle: 40 }.run()
+  expect result.outcome is :guest_too_busy(round) and round.throttle == 40
+  before = result.plant.original.registers.writes_done
+  result.plant.run_for(1ms)
+  expect result.plant.original.registers.writes_done == before + 40
+}
+
+test "a pause has to end before the next tick, and not on it" {
+  // The control loop's two pages take 1,000us in all here, and then 999us.
+  too_slow = Trial { workload: :idle, link: Link { megabits: 100, latency: 119us } }.run()
+  expect too_slow.outcome == :tick_too_short(1ms) and too_slow.rounds.is_empty()
+
+  just_enough = Trial { workload: :idle, link: Link { megabits: 101, latency: 121us } }.run()
+  expect just_enough.outcome is :handed_over(pause) and pause.length == 998us
+}
+
+test "wherever the link is cut before the last acknowledgment, the original carries on" {
+  set_time_limit(120s)
+  trial = Trial { pages: 40 }
+  :handed_over(pause) = trial.run().outcome else panic("this guest can be moved")
+  last_acknowledgment = pause.began_at + pause.length - switch_time
+
+  var whole_copies_left_idle = 0
+  for micros in reverse 0..=last_acknowledgment.micros() + 1 {
+    cut_at = micros * 1us
+    if cut_at < pause.began_at and micros % 50 != 0 { continue }
+    result = Trial { ..trial, link: Link { ..small_link, cut_at } }.run()
+    if cut_at > last_acknowledgment {
+      expect result.outcome == :handed_over(pause)
+    } else if cut_at >= pause.began_at {
+      expect result.outcome == :link_failed_in_pause(pause)
+      if result.plant.spare.registers.workload == :database { whole_copies_left_idle += 1 }
+    } else {
+      expect result.outcome is :link_failed_in_round(_, _) | :link_failed_in_pause(_)
+    }
+  }
+
+  // That's each microsecond in which the acknowledgment was on its way.
+  expect whole_copies_left_idle == 60
+}
+
+type FewPages = Int where min_pages <= it <= 300
+type SmallRate = Int where 0 <= it <= 100_000
+type SmallMegabits = Int where 50 <= it <= 3000
+
+test "over a sound link, a guest moves if its throttled writes fit in a pause" (
+  pages: FewPages,
+  workload: Workload,
+  rate: SmallRate,
+  seed: u64,
+  megabits: SmallMegabits,
+  latency: u8,
+  max_throttle: Throttle,
+) {
+  set_time_limit(120s)
+  link = Link { megabits, latency: Int(latency) * 1us }
+  outcome = Trial { pages, workload, rate, seed, link, max_throttle }.run().outcome
+  expect outcome is not :link_failed_in_round(_, _) | :link_failed_in_pause(_)
+
+  // Each write dirties at most one page. One page more is left for working off the backlog.
+  most_written = 2 + (rate * (100 - max_throttle)).ceil_div(100 * 1000)
+  bits = 512 + (most_written + 1) * 4104 * 8
+  if 100 + 2 * Int(latency) + bits.ceil_div(megabits) < 1000 { expect outcome is :handed_over(_) }
+}
+
+test "the rules hold for any guest and any cut" (
+  pages: FewPages,
+  workload: Workload,
+  rate: SmallRate,
+  seed: u64,
+  cut_micros: u16,
+) {
+  link = Link { ..small_link, cut_at: Int(cut_micros) * 1us }
+  if Trial { pages, workload, rate, seed, link }.run().outcome is :handed_over(pause) {
+    expect pause.began_at + pause.length - switch_time < Int(cut_micros) * 1us
+  }
+}
