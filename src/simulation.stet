@@ -1,0 +1,87 @@
+// Runs a furnace through a migration, and then again without one, and compares the two runs.
+import ./furnace { Furnace, Tick }
+import ./guest { Guest, Rate, Registers, Throttle, Workload }
+import ./link { Link }
+import ./migration { Outcome, Round, migrate }
+import ./plant { Plant, Received }
+
+pub data Scenario {
+  pages: Size,
+  workload: Workload,
+  rate: Rate,
+  seed: u64,
+  tick: Tick,
+  link: Link,
+  max_throttle: Throttle,
+  before: Duration,  // How long the furnace runs before the migration,
+  after: Duration,   // and after it.
+}
+
+pub data Summary {
+  outcome: Outcome,
+  ticks_on_original: Size,
+  ticks_on_spare: Size,
+  glass_celsius: F64,
+  writes: Size,  // By the background job.
+  writes_without_migration: Size,
+}
+
+// Panics if the copy or the commands are wrong, since only a bug could do that.
+pub fn Scenario.run(self, report: fn(Round)) -> Summary {
+  migrated = @run_with_migration(report)
+
+  // The first run's two memories have been freed by now.
+  var unmoved = @boot()
+  for _ in migrated.received { unmoved.advance(0) }
+  if first_different_command(migrated.received, unmoved.received) is some(tick) {
+    panic("the migration changed the furnace's command at tick {tick}")
+  }
+
+  Summary {
+    outcome: migrated.outcome,
+    ticks_on_original: migrated.received.count(entry => entry.from == :original),
+    ticks_on_spare: migrated.received.count(entry => entry.from == :spare),
+    glass_celsius: migrated.glass_celsius,
+    writes: migrated.writes,
+    writes_without_migration: unmoved.original.registers.writes_done,
+  }
+}
+
+fn Scenario.boot(self) -> Plant {
+  registers = Registers { workload: @workload, rate: @rate, random: @seed }
+  Plant.new(Guest.boot(@pages, @tick, registers), Furnace.new(@seed), @tick)
+}
+
+data Migrated { outcome: Outcome, received: List<Received>, glass_celsius: F64, writes: Size }
+
+fn Scenario.run_with_migration(self, report: fn(Round)) -> Migrated {
+  var plant = @boot()
+  plant.run_for(@before)
+  outcome = migrate(edit plant, @link, @max_throttle, report)
+  if outcome is :handed_over(_) and not is_same_state(plant.original, plant.spare) {
+    panic("the spare differs from the original at handover")
+  }
+
+  plant.run_for(@after)
+  driver = if plant.selector == :original { plant.original } else { plant.spare }
+  Migrated {
+    outcome,
+    received: plant.received,
+    glass_celsius: plant.furnace.glass_celsius,
+    writes: driver.registers.writes_done,
+  }
+}
+
+fn is_same_state(a: Guest, b: Guest) -> Bool {
+  a.memory.pages == b.memory.pages and a.registers == b.registers
+}
+
+fn first_different_command(a: [Received], b: [Received]) -> Size? {
+  require a.size == b.size
+
+  for tick, entry in a {
+    if entry.command != b[tick].command { return tick }
+  }
+
+  none
+}

@@ -1,0 +1,45 @@
+import ./furnace { Command }
+
+const small = Scenario {
+  pages: 100,
+  workload: :flood,
+  rate: 1000,
+  seed: 1,
+  tick: 1ms,
+  link: Link { megabits: 800, latency: 60us },
+  max_throttle: 99,
+  before: 20ms,
+  after: 30ms,
+}
+
+test "the summary counts each machine's ticks, and the work that the pause cost" {
+  summary = small.run(_ => {})
+  :handed_over(pause) = summary.outcome else panic("this guest can be moved")
+  expect summary.ticks_on_original == 20 + pause.began_at / 1ms and summary.ticks_on_spare == 30
+  expect summary.writes_without_migration == summary.ticks_on_original + 30
+  expect summary.writes == summary.writes_without_migration - 1
+}
+
+test "if the link fails, the original has every tick and loses no work" {
+  summary = Scenario { ..small, link: Link { ..small.link, cut_at: 2500us } }.run(_ => {})
+  expect summary.outcome == :link_failed_in_round(1, 2ms)
+  expect summary.ticks_on_original == 52 and summary.ticks_on_spare == 0
+  expect summary.writes == 52 and summary.writes_without_migration == 52
+}
+
+test "the comparison at handover notices one word, or one register" {
+  guest = small.boot().original
+  var changed_word = copy guest, changed_register = copy guest
+  changed_word.memory.store(99, 511, 0)
+  changed_register.registers.partial_write = 1
+  expect is_same_state(guest, guest)
+  expect not is_same_state(guest, changed_word) and not is_same_state(guest, changed_register)
+}
+
+test "the comparison of commands notices a change, whoever sent it" {
+  usual = Received { from: :original, command: Command { burner: 1, feeder: 2 } }
+  moved = Received { ..usual, from: :spare }
+  wrong = Received { ..moved, command: Command { burner: 1, feeder: 3 } }
+  expect first_different_command([usual, moved], [usual, usual]) is none
+  expect first_different_command([usual, wrong], [usual, usual]) == 1
+}
