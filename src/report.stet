@@ -1,0 +1,82 @@
+// Words what the command prints. Rounds are printed as they end, so the columns have fixed widths.
+import ./memory { page_bytes }
+import ./migration { Outcome, Round }
+import ./policy { Decision }
+import ./simulation { Scenario, Summary }
+
+pub fn introduction(scenario: Scenario) -> Text {
+  link = scenario.link
+  """
+    Guest: {scenario.pages.with_noun("page")} of {page_bytes / 1024} KiB, a control tick every {scenario.tick}
+    Background job: {scenario.workload}, {scenario.rate.with_noun("write")} a second
+    Link: {link.megabits.with_commas()} Mbit/s, {link.latency} each way
+
+    """
+}
+
+pub const round_heading =
+  "round    ended at  throttle  pages sent  pages left  working set  pause forecast  next"
+
+pub fn round_line(round: Round) -> Text {
+  [
+    "{round.number}".pad_start(5),
+    "{round.ended_at.float_seconds().to_fixed(3)}s".pad_start(10),
+    "{round.throttle}%".pad_start(8),
+    round.sent.with_commas().pad_start(10),
+    round.left.with_commas().pad_start(10),
+    round.working_set.with_commas().pad_start(11),
+    milliseconds(round.forecast).pad_start(14),
+    "{next_step(round.decision)}",
+  ].join("  ")
+}
+
+table next_step(decision: Decision) -> Str {
+  :pause      => "pause"
+  :shorten    => "copy again, to shorten the pause"
+  :copy_again => "copy again"
+  :throttle   => "not shrinking: throttle"
+  :retry      => "not shrinking: try again"
+  :give_up    => "not shrinking: give up"
+}
+
+pub fn conclusion(summary: Summary, tick: Duration) -> Text {
+  ticks = summary.ticks_on_original + summary.ticks_on_spare
+  original = summary.ticks_on_original.with_commas()
+  spare = summary.ticks_on_spare.with_commas()
+  writes = summary.writes.with_commas()
+  """
+    {outcome_text(summary.outcome, tick)}
+    The furnace got {ticks.with_noun("command")}: {original} from the original, then {spare} from the spare.
+    They match a run with no migration. The glass is at {summary.glass_celsius.to_fixed(1)} C.
+    The background job made {writes} of its usual {summary.writes_without_migration.with_noun("write")}.
+    """
+}
+
+fn outcome_text(outcome: Outcome, tick: Duration) -> Text {
+  reason = match outcome {
+    :handed_over(pause) => {
+      return "Moved at {pause.began_at}, in a pause of {milliseconds(pause.length)} "
+        + "for the last {pause.pages.with_noun("page")}.\n"
+        + "At handover the spare's memory and registers equaled the original's."
+    }
+    :tick_too_short(shortest_pause) => {
+      "the control loop's own pages need a pause of {milliseconds(shortest_pause)}, "
+        + "and a tick is {tick}"
+    }
+    :guest_too_busy(round) => {
+      "at a throttle of {round.throttle}%, the {round.left.with_noun("page")} left "
+        + "can't cross within a tick of {tick}"
+    }
+    :link_failed_in_round(number, sent_at) => {
+      "the link failed in round {number}, and the pages sent at {sent_at} weren't acknowledged"
+    }
+    :link_failed_in_pause(pause) => {
+      "the link failed in the pause at {pause.began_at}, "
+        + "which was called off after {milliseconds(pause.length)}"
+    }
+  }
+
+  "Not moved: {reason}.\nThe original carries on at full speed."
+}
+
+fn milliseconds(time: Duration) -> Text { "{(time.float_seconds() * 1000.0).to_fixed(3)}ms" }
