@@ -60,43 +60,53 @@ pub fn Guest.work(edit self, time: Duration, throttle: Throttle) {
 
   progress = @registers.partial_write + time.micros() * (100 - throttle) * @registers.rate
   @registers.partial_write = progress % whole_write
-  if @registers.workload is :idle { return }
+  count = progress / whole_write
+  pages = @memory.pages.size - control.page_count
 
-  own_pages = @memory.pages.size - control.page_count
-  for _ in 0..progress / whole_write {
+  // Each workload gets a loop of its own, in which the size of a write is a constant.
+  match @registers.workload {
+    :idle => {}
+    :historian => @write(count, 64, (number, _) => number % (pages * 8))
+    :database => {
+      (rows, hot_rows) = (pages * 64, pages.ceil_div(16) * 64)
+      @write(count, 8, (_, random) => below(if random % 10 == 0 { rows } else { hot_rows }, random))
+    }
+    :camera => @write(count, words_per_page, (number, _) => number % pages.ceil_div(4))
+    :flood => @write(count, 1, (_, random) => below(pages * words_per_page, random))
+  }
+}
+
+// Treats the background job's memory as records of `words` words, and rewrites `count` of them.
+// `choose` picks each, from the write's number and a random number.
+inline fn Guest.write(edit self, count: Size, words: Size, choose: fn(Size, u64) -> Size) {
+  // Scattered writes miss the cache, so each one's memory is asked for this many writes early.
+  lead = 16
+  for _ in 0..count {
+    coming = choose(@registers.writes_done + lead, @registers.peek_random(lead)) * words
+    @memory.prefetch(control.page_count + coming / words_per_page, coming % words_per_page)
+
     salt = @registers.next_random()
-    write = @registers.workload.next_write(own_pages, @registers.writes_done, salt)
-    page = control.page_count + write.first_word / words_per_page
-    @memory.stir(page, write.first_word % words_per_page, write.words, salt)
+    first = choose(@registers.writes_done, salt) * words
+    @memory.stir(control.page_count + first / words_per_page, first % words_per_page, words, salt)
     @registers.writes_done += 1
   }
 }
 
-// A run of words in one page. They're counted from the start of the background job's memory.
-data Write { first_word: Size, words: Size }
+inline fn below(limit: Size, random: u64) -> Size { Int(random.mul_high(u64(limit))) }
 
-inline fn Workload.next_write(self, pages: Size, writes_done: Size, random: u64) -> Write {
-  match self {
-    :idle => Write { first_word: 0, words: 0 }
-    :historian => in_turn(pages, 64, writes_done)
-    :database => at_random(if random % 10 == 0 { pages } else { pages.ceil_div(16) }, 8, random)
-    :camera => in_turn(pages.ceil_div(4), words_per_page, writes_done)
-    :flood => at_random(pages, 1, random)
-  }
-}
+// This is SplitMix64, whose whole state fits in one register, and which can be read ahead.
+const random_step: u64 = 0x9e37_79b9_7f4a_7c15
 
-inline fn in_turn(pages: Size, words: Size, writes_done: Size) -> Write {
-  Write { first_word: writes_done % (pages * words_per_page / words) * words, words }
-}
-
-inline fn at_random(pages: Size, words: Size, random: u64) -> Write {
-  Write { first_word: Int(random.mul_high(u64(pages * words_per_page / words))) * words, words }
-}
-
-// This is SplitMix64, whose whole state fits in one register.
 inline fn Registers.next_random(edit self) -> u64 {
-  @random +%= 0x9e37_79b9_7f4a_7c15
-  var mixed = (@random ^ (@random >> 30)) *% 0xbf58_476d_1ce4_e5b9
+  random = @peek_random(0)
+  @random +%= random_step
+  random
+}
+
+// What `next_random` will return after this many other calls.
+inline fn Registers.peek_random(self, skipped: Size) -> u64 {
+  var mixed = @random +% random_step *% u64(skipped + 1)
+  mixed = (mixed ^ (mixed >> 30)) *% 0xbf58_476d_1ce4_e5b9
   mixed = (mixed ^ (mixed >> 27)) *% 0x94d0_49bb_1331_11eb
   mixed ^ (mixed >> 31)
 }

@@ -25,6 +25,8 @@ pub spec fn Memory.has_logged_changes_since(self, earlier: Memory) -> Bool {
 
 pub inline fn Memory.load(self, page: Size, slot: Slot) -> u64 { @pages[page][slot] }
 
+pub inline fn Memory.prefetch(self, page: Size, slot: Slot) { @pages[page].prefetch(slot) }
+
 pub inline fn Memory.store(edit self, page: Size, slot: Slot, value: u64) {
   claim @has_logged_changes_since(old self)
 
