@@ -1,4 +1,4 @@
-// The command: reads its options, runs the simulation, and prints each round as it ends.
+// The command: reads its options, runs the simulation, and prints the report.
 import cli
 import settings
 import ./furnace { Tick }
@@ -68,14 +68,8 @@ fn main() -> u8 {
   scenario = options.scenario()
   Console.print(report.introduction(scenario))
 
-  var has_table = false
-  summary = scenario.run(round => {
-    if not has_table { Console.print(report.round_heading) }
-    has_table = true
-    Console.print(report.round_line(round))
-  })
-
-  if has_table { Console.print("") }
+  summary = scenario.run()
+  if not summary.rounds.is_empty() { Console.print(report.rounds_table(summary.rounds)) }
   Console.print(report.conclusion(summary, scenario.tick))
   if summary.outcome is :handed_over(_) { 0 } else { 1 }
 }

@@ -13,11 +13,11 @@ test "a whole report, of a guest that has to be throttled" with scenarios {
     Background job: camera, 60,000 writes a second
     Link: 1,000 Mbit/s, 0.1ms each way
 
-    round    ended at  throttle  pages sent  pages left  working set  pause forecast  next
-        1      0.011s        0%         264          65           62         2.337ms  copy again
-        2      0.014s        0%          72          62           62         2.337ms  not shrinking: throttle
-        3      0.017s       84%          72          16           12         0.695ms  copy again, to shorten the pause
-        4      0.018s       84%          16          12           12         0.695ms  pause
+    round  ended at  throttle  pages sent  pages left  working set  pause forecast  next
+        1    0.011s        0%         264          65           62         2.337ms  copy again
+        2    0.014s        0%          72          62           62         2.337ms  not shrinking: throttle
+        3    0.017s       84%          72          16           12         0.695ms  copy again, to shorten the pause
+        4    0.018s       84%          16          12           12         0.695ms  pause
 
     Moved at 18ms, in a pause of 0.695ms for the last 12 pages.
     At handover the spare's memory and registers equaled the original's.

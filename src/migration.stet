@@ -33,12 +33,12 @@ pub type Outcome =
   | link_failed_in_round(number: Int, sent_at: Duration)
   | link_failed_in_pause(Pause)
 
-// Calls `report` as each round ends.
+// Adds each round to `rounds` as it ends.
 pub fn migrate(
   edit plant: Plant,
   link: Link,
   max_throttle: Throttle,
-  report: fn(Round),
+  edit rounds: List<Round>,
 ) -> Outcome {
   require plant.selector == :original, plant.paused_for == 0s
   claim terminates
@@ -82,7 +82,7 @@ pub fn migrate(
       decision: policy.decide(remainder.size, working_set),
     }
 
-    report(round)
+    rounds.push(round)
     match round.decision {
       :pause => return transfer.finish(edit plant, remainder)
       :give_up => return :guest_too_busy(round)

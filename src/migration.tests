@@ -25,7 +25,7 @@ data Result { outcome: Outcome, rounds: List<Round>, plant: Plant }
 fn Trial.run(self) -> Result {
   var plant = @plant(), rounds = List<Round>()
   plant.run_for(@tick * 2)
-  outcome = migrate(edit plant, @link, @max_throttle, round => rounds.push(round))
+  outcome = migrate(edit plant, @link, @max_throttle, edit rounds)
   expect plant.paused_for < @tick and rounds.all(round => round.throttle <= @max_throttle)
 
   has_moved = outcome is :handed_over(_)

@@ -1,4 +1,5 @@
-// Words what the command prints. Rounds are printed as they end, so the columns have fixed widths.
+// Words what the command prints.
+import unicode
 import ./memory { page_bytes }
 import ./migration { Outcome, Round }
 import ./policy { Decision }
@@ -14,20 +15,28 @@ pub fn introduction(scenario: Scenario) -> Text {
     """
 }
 
-pub const round_heading =
-  "round    ended at  throttle  pages sent  pages left  working set  pause forecast  next"
+pub fn rounds_table(rounds: [Round]) -> Text {
+  var rows: List<List<Text>> = [
+    [
+      "round", "ended at", "throttle", "pages sent", "pages left", "working set", "pause forecast",
+      "next",
+    ],
+  ]
 
-pub fn round_line(round: Round) -> Text {
-  [
-    "{round.number}".pad_start(5),
-    "{round.ended_at.float_seconds().to_fixed(3)}s".pad_start(10),
-    "{round.throttle}%".pad_start(8),
-    round.sent.with_commas().pad_start(10),
-    round.left.with_commas().pad_start(10),
-    round.working_set.with_commas().pad_start(11),
-    milliseconds(round.forecast).pad_start(14),
-    "{next_step(round.decision)}",
-  ].join("  ")
+  for round in rounds {
+    rows.push([
+      "{round.number}",
+      "{round.ended_at.float_seconds().to_fixed(3)}s",
+      "{round.throttle}%",
+      round.sent.with_commas(),
+      round.left.with_commas(),
+      round.working_set.with_commas(),
+      milliseconds(round.forecast),
+      next_step(round.decision),
+    ])
+  }
+
+  unicode.format_table(rows, [unicode.Align.right; 7])
 }
 
 table next_step(decision: Decision) -> Str {

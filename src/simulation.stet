@@ -18,6 +18,7 @@ pub data Scenario {
 }
 
 pub data Summary {
+  rounds: List<Round>,
   outcome: Outcome,
   ticks_on_original: Size,
   ticks_on_spare: Size,
@@ -27,8 +28,9 @@ pub data Summary {
 }
 
 // Panics if the copy or the commands are wrong, since only a bug could do that.
-pub fn Scenario.run(self, report: fn(Round)) -> Summary {
-  migrated = @run_with_migration(report)
+pub fn Scenario.run(self) -> Summary {
+  var rounds = List<Round>()
+  migrated = @run_with_migration(edit rounds)
 
   // The first run's two memories have been freed by now.
   var unmoved = @boot()
@@ -38,6 +40,7 @@ pub fn Scenario.run(self, report: fn(Round)) -> Summary {
   }
 
   Summary {
+    rounds,
     outcome: migrated.outcome,
     ticks_on_original: migrated.received.count(entry => entry.from == :original),
     ticks_on_spare: migrated.received.count(entry => entry.from == :spare),
@@ -54,10 +57,10 @@ fn Scenario.boot(self) -> Plant {
 
 data Migrated { outcome: Outcome, received: List<Received>, glass_celsius: F64, writes: Size }
 
-fn Scenario.run_with_migration(self, report: fn(Round)) -> Migrated {
+fn Scenario.run_with_migration(self, edit rounds: List<Round>) -> Migrated {
   var plant = @boot()
   plant.run_for(@before)
-  outcome = migrate(edit plant, @link, @max_throttle, report)
+  outcome = migrate(edit plant, @link, @max_throttle, edit rounds)
   if outcome is :handed_over(_) and not is_same_state(plant.original, plant.spare) {
     panic("the spare differs from the original at handover")
   }

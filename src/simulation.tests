@@ -13,7 +13,7 @@ const small = Scenario {
 }
 
 test "the summary counts each machine's ticks, and the work that the pause cost" {
-  summary = small.run(_ => {})
+  summary = small.run()
   :handed_over(pause) = summary.outcome else panic("this guest can be moved")
   expect summary.ticks_on_original == 20 + pause.began_at / 1ms and summary.ticks_on_spare == 30
   expect summary.writes_without_migration == summary.ticks_on_original + 30
@@ -21,7 +21,7 @@ test "the summary counts each machine's ticks, and the work that the pause cost"
 }
 
 test "if the link fails, the original has every tick and loses no work" {
-  summary = Scenario { ..small, link: Link { ..small.link, cut_at: 2500us } }.run(_ => {})
+  summary = Scenario { ..small, link: Link { ..small.link, cut_at: 2500us } }.run()
   expect summary.outcome == :link_failed_in_round(1, 2ms)
   expect summary.ticks_on_original == 52 and summary.ticks_on_spare == 0
   expect summary.writes == 52 and summary.writes_without_migration == 52
