@@ -48,6 +48,16 @@ pub fn migrate(
     pause.length == plant.paused_for and pause.length < plant.tick
   }
 
+  // A guest is handed over only if the link lasted until the spare's last acknowledgment was back,
+  // and a sound link is never blamed.
+  claim if result is :handed_over(pause) and link.cut_at is some(cut_at) {
+    pause.began_at + (pause.length - switch_time) < cut_at
+  }
+
+  claim if result is :link_failed_in_round(_, _) | :link_failed_in_pause(_) {
+    link.cut_at is not none
+  }
+
   capacity = link.pages_within(plant.tick - switch_time - 1us)
   if capacity < control.pages_written_per_tick {
     return :tick_too_short(pause_length(link, control.pages_written_per_tick))
@@ -109,7 +119,12 @@ fn Transfer.copy_round(edit self, edit plant: Plant, throttle: Throttle) -> (Siz
   proved require is_up_to_date(plant, @sweep.dirty)
   proved require @link.round_trip(1) <= plant.tick
   claim terminates
-  claim if result is not none { is_up_to_date(plant, @sweep.dirty) }
+  claim if result is not none {
+    is_up_to_date(plant, @sweep.dirty)
+  } else {
+    @link.cut_at is not none
+  }
+
   claim plant.selector == :original and plant.tick == old plant.tick and @link == old @link
 
   batch_limit = @link.pages_within(plant.tick)
@@ -146,6 +161,13 @@ fn Transfer.finish(self, edit plant: Plant, remainder: [Size]) -> Outcome {
   claim if result is :handed_over(pause) | :link_failed_in_pause(pause) {
     pause.length == plant.paused_for
   }
+
+  claim if result is :handed_over(pause) and @link.cut_at is some(cut_at) {
+    pause.began_at + (pause.length - switch_time) < cut_at
+  }
+
+  claim result is :handed_over(_)
+    or (result is :link_failed_in_pause(_) and @link.cut_at is not none)
 
   pause = Pause {
     began_at: @now,
