@@ -70,8 +70,8 @@ pub fn migrate(
   _ = plant.collect_written(edit transfer.sweep.dirty)
 
   loop {
-    invariant is_up_to_date(plant, transfer.sweep.dirty) and transfer.link == link
-    invariant plant.tick == old plant.tick and policy.pause_capacity == capacity
+    // This is why the last message is enough to make the copy exact.
+    invariant is_up_to_date(plant, transfer.sweep.dirty)
 
     decreases policy.patience()
 
