@@ -38,6 +38,7 @@ pub fn Plant.new(take original: Guest, take furnace: Furnace, tick: Tick) -> Pla
 // Runs the selected machine's background job up to the next tick, and then its control loop.
 pub fn Plant.advance(edit self, throttle: Throttle) {
   // The furnace gets exactly one command, and it's from the selected machine.
+  claim Furnace.obey.calls.size == 1
   claim @received.size == (old @received).size + 1
   claim @received[..@received.size - 1] == old @received
   claim @received[@received.size - 1].from == @selector and @selector == old @selector
