@@ -11,3 +11,16 @@
 4. The pause begins after one tick and is over before the next, even if the link fails during it.
 5. If the pause can't fit, or the link fails before handover, the original carries on.
 6. Every migration ends, and one that can fit over a sound link ends in a handover.
+
+## Other rules
+- A round is one pass over the dirty pages. It ends on a tick, and fills its last batch from the next pass, so the first round can send more pages than memory has.
+- A round is shrinking if it leaves over an eighth fewer pages than the best round at that throttle. If it doesn't, the background job loses at least a quarter of its remaining speed, and more if the working set would still fill over half of a pause.
+- At the highest throttle any progress counts, and the migration gives up after three rounds in a row with none.
+- If the remainder fits but the working set is over an eighth smaller, one more round is run to shorten the pause. That happens only once.
+- If the control loop's own two pages a tick can't cross in a pause, nothing is copied.
+- A pause is 100us to suspend and resume, plus the round trip of the last message. It has to end strictly before the next tick. A control step takes no virtual time.
+- Each tick's batch has to be acknowledged by the next tick, so latency lowers the link's throughput. One missing acknowledgment ends the migration, with no retry.
+- The throttle is lifted as soon as the migration ends, whichever machine has the guest. Background work that was lost to it or to the pause isn't made up.
+- Reported times, and `--cut-link-at`, count from the start of the migration. `--before` and `--after` are rounded up to whole ticks.
+- Memory is from 64K to 1T in whole pages, a tick from 1ms to 1s, and latency at most 1s. If the computer refuses that much memory, the command exits with 102.
+- The same options always give the same report.
