@@ -1,4 +1,6 @@
+import sim
 import ./furnace { Command }
+import ./plain
 
 const small = Scenario {
   pages: 100,
@@ -42,4 +44,35 @@ test "the comparison of commands notices a change, whoever sent it" {
   wrong = Received { ..moved, command: Command { burner: 1, feeder: 3 } }
   expect first_different_command([usual, moved], [usual, usual]) is none
   expect first_different_command([usual, wrong], [usual, usual]) == 1
+}
+
+// Small enough for the plain version, and spread over all the ways that a migration can end.
+fn any_scenario(workload: Workload, seed: u64) -> Scenario {
+  cut_at: Duration? = if Sim.below(4) == 0 { Sim.below(20_000) * 1us } else { none }
+  Scenario {
+    pages: 16 + Sim.below(sim.one_of([3, 60, 300])),
+    workload,
+    rate: Sim.below(sim.one_of([
+      1,
+      3000,
+      30_000,
+      if workload == :camera { 40_000 } else { 300_000 },
+    ])),
+    seed,
+    tick: sim.one_of([1ms, 1300us]),
+    link: Link {
+      megabits: sim.one_of([60, 300, 800, 5000]),
+      latency: Sim.below(100) * 1us,
+      cut_at,
+    },
+    max_throttle: sim.one_of([0, 60, 99, 100]),
+    before: Sim.below(3000) * 1us,
+    after: Sim.below(3000) * 1us,
+  }
+}
+
+test "a run ends as the plain version's does" (workload: Workload, seed: u64) {
+  set_time_limit(120s)
+  scenario = any_scenario(workload, seed)
+  expect scenario.run() == plain.run(scenario).summary
 }

@@ -1,0 +1,169 @@
+// A whole run, written plainly, for tests to compare the program with. Both memories are held
+// whole, and each write and each copy is made when it happens.
+import bitset { BitSet }
+import ./control
+import ./furnace { Furnace, Tick }
+import ./guest { Rate, Throttle, Workload }
+import ./link { Link }
+import ./memory { Memory, Page, words_per_page }
+import ./migration { Outcome, Pause, Round }
+import ./policy { Policy }
+import ./simulation { Scenario, Summary }
+
+pub data Guest {
+  memory: Memory,
+  workload: Workload,
+  random: u64,
+  writes_done: Size = 0,
+  partial_write: Size = 0,
+}
+
+pub fn boot(page_count: Size, workload: Workload, seed: u64, tick: Tick = 10ms) -> Guest {
+  var guest = Guest { memory: Memory.zeroed(page_count), workload, random: seed }
+  for page in 0..page_count {
+    guest.rewrite(page * words_per_page, words_per_page, guest.draw())
+  }
+
+  control.boot(edit guest.memory, tick)
+  guest
+}
+
+fn Guest.draw(edit self) -> u64 {
+  @random +%= 0x9e37_79b9_7f4a_7c15
+  var mixed = (@random ^ (@random >> 30)) *% 0xbf58_476d_1ce4_e5b9
+  mixed = (mixed ^ (mixed >> 27)) *% 0x94d0_49bb_1331_11eb
+  mixed ^ (mixed >> 31)
+}
+
+fn Guest.rewrite(edit self, address: Size, words: Size, salt: u64) {
+  @memory.stir(address / words_per_page, address % words_per_page, words, salt)
+}
+
+// Makes the background job's next write.
+pub fn Guest.write(edit self) {
+  pages = @memory.pages.size - control.page_count
+  salt = @draw()
+  (words, record) = match @workload {
+    :idle => return
+    :historian => (64, @writes_done % (pages * 8))
+    :database => (8, below(64 * if salt % 10 == 0 { pages } else { pages.ceil_div(16) }, salt))
+    :camera => (words_per_page, @writes_done % pages.ceil_div(4))
+    :flood => (1, below(pages * words_per_page, salt))
+  }
+
+  @rewrite(control.page_count * words_per_page + record * words, words, salt)
+  @writes_done += 1
+}
+
+fn below(limit: Size, random: u64) -> Size { Int(random.mul_high(u64(limit))) }
+
+data Plant { guest: Guest, furnace: Furnace, rate: Rate, tick: Tick, ticks: Size = 0 }
+
+fn new_plant(scenario: Scenario) -> Plant {
+  guest = boot(scenario.pages, scenario.workload, scenario.seed, scenario.tick)
+  Plant { guest, furnace: Furnace.new(scenario.seed), rate: scenario.rate, tick: scenario.tick }
+}
+
+fn Plant.advance(edit self, throttle: Throttle = 0, paused_for: Duration = 0s) {
+  progress = @guest.partial_write + (@tick - paused_for).micros() * (100 - throttle) * @rate
+  @guest.partial_write = progress % 100_000_000
+  for _ in 0..progress / 100_000_000 { @guest.write() }
+  @furnace.obey(control.step(edit @guest.memory, @furnace.read_sensors()), @tick)
+  @ticks += 1
+}
+
+// The memories are as the migration left them.
+pub data Run { summary: Summary, original: List<Page>, spare: List<Page> }
+
+pub fn run(scenario: Scenario) -> Run {
+  var plant = new_plant(scenario), rounds = List<Round>()
+  var spare = List.filled(scenario.pages, [u64(0); words_per_page])
+  for _ in 0..scenario.before.micros().ceil_div(scenario.tick.micros()) { plant.advance() }
+  outcome = migrate(edit plant, scenario.link, scenario.max_throttle, edit spare, edit rounds)
+
+  original = copy plant.guest.memory.pages
+  has_moved = outcome is :handed_over(_)
+  if has_moved {
+    for page, words in spare { plant.guest.memory.receive(page, words) }
+  }
+
+  ticks_after = scenario.after.micros().ceil_div(scenario.tick.micros())
+  paused_for = if outcome is :handed_over(p) | :link_failed_in_pause(p) { p.length } else { 0s }
+  for tick in 0..ticks_after {
+    plant.advance(0, if tick == 0 { paused_for } else { 0s })
+  }
+
+  var unmoved = new_plant(scenario)
+  for _ in 0..plant.ticks { unmoved.advance() }
+  ticks_on_spare = if has_moved { ticks_after } else { 0 }
+  summary = Summary {
+    rounds,
+    outcome,
+    ticks_on_original: plant.ticks - ticks_on_spare,
+    ticks_on_spare,
+    glass_celsius: plant.furnace.glass_celsius,
+    writes: plant.guest.writes_done,
+    writes_without_migration: unmoved.guest.writes_done,
+  }
+
+  Run { summary, original, spare }
+}
+
+fn migrate(
+  edit plant: Plant,
+  link: Link,
+  max_throttle: Throttle,
+  edit spare: List<Page>,
+  edit rounds: List<Round>,
+) -> Outcome {
+  capacity = link.pages_within(plant.tick - 101us)
+  if capacity < 2 { return :tick_too_short(100us + link.round_trip(2)) }
+
+  var policy = Policy.new(spare.size, capacity, max_throttle)
+  var dirty = BitSet.new().complement(spare.size), cursor = 0, now = 0s
+  _ = plant.guest.memory.collect_written(edit dirty)
+  loop {
+    (number, throttle) = (rounds.size + 1, policy.throttle)
+    var sent = 0, written = 0, ticks = 0, has_ended = false
+    while not has_ended {
+      ahead = dirty.list().filter(page => page >= cursor)
+      in_turn = ahead + dirty.list().filter(page => page < cursor)
+      batch = in_turn.first_items(link.pages_within(plant.tick))
+      if link.fate(now, batch.size) != :acknowledged { return :link_failed_in_round(number, now) }
+
+      has_ended = batch.size >= ahead.size
+      cursor = if batch.size == ahead.size { 0 } else { batch[batch.size - 1] + 1 }
+      for page in batch {
+        spare[page] = plant.guest.memory.pages[page]
+        dirty.remove(page)
+      }
+
+      plant.advance(throttle)
+      now += plant.tick
+      sent += batch.size
+      written += plant.guest.memory.collect_written(edit dirty)
+      ticks += 1
+    }
+
+    (left, working_set) = (dirty.count(), written.ceil_div(ticks))
+    forecast = 100us + link.round_trip(working_set)
+    decision = policy.decide(left, working_set)
+    round = Round { number, throttle, ended_at: now, sent, left, working_set, forecast, decision }
+    rounds.push(round)
+    if decision == :give_up { return :guest_too_busy(round) }
+    if decision == :pause { break }
+  }
+
+  pause = Pause {
+    began_at: now,
+    length: 100us + link.round_trip(dirty.count()),
+    pages: dirty.count(),
+  }
+
+  fate = link.fate(now, pause.pages)
+  if fate != :lost {
+    for page in dirty.iter() { spare[page] = plant.guest.memory.pages[page] }
+  }
+
+  if fate == :acknowledged { :handed_over(pause) } else { :link_failed_in_pause(pause) }
+}
