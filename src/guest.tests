@@ -1,8 +1,9 @@
 import bitset { BitSet }
+import ./job { Workload, min_pages }
 
 // A guest whose log is empty.
 fn booted(page_count: Size, workload: Workload, rate: Rate, seed: u64 = 1) -> Guest {
-  var guest = Guest.boot(page_count, 10ms, Registers { workload, rate, random: seed })
+  var guest = Guest.boot(Job { workload, seed, page_count }, rate, 10ms)
   var dirty = BitSet.new()
   _ = guest.memory.collect_written(edit dirty)
   guest

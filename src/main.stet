@@ -2,7 +2,8 @@
 import cli
 import settings
 import ./furnace { Tick }
-import ./guest { Rate, Throttle, Workload, min_pages }
+import ./guest { Throttle }
+import ./job { PageCount, Rate, Workload, max_pages, min_pages }
 import ./link { Latency, Link, Megabits }
 import ./memory { page_bytes }
 import ./report
@@ -27,9 +28,8 @@ data Options {
 Options is cli.Cli { memory as "--memory SIZE", workload as "--workload" }
 
 const default_pages = (256 << 20) / page_bytes
-const max_pages = (1 << 40) / page_bytes
 
-data MemorySize { pages: Size }
+data MemorySize { pages: PageCount }
 
 MemorySize is Shown {
   fn text(self) -> Text { "{@pages * page_bytes}" }

@@ -1,5 +1,6 @@
 import ./furnace { Furnace, Tick }
-import ./guest { Guest, Rate, Registers, Workload, min_pages }
+import ./guest { Guest }
+import ./job { Job, Rate, Workload, min_pages }
 
 // With a tick of 1ms, this link carries 21 pages in a tick, and 18 in a pause.
 const small_link = Link { megabits: 800, latency: 60us }
@@ -15,8 +16,8 @@ data Trial {
 }
 
 fn Trial.plant(self) -> Plant {
-  registers = Registers { workload: @workload, rate: @rate, random: @seed }
-  Plant.new(Guest.boot(@pages, @tick, registers), Furnace.new(@seed), @tick)
+  job = Job { workload: @workload, seed: @seed, page_count: @pages }
+  Plant.new(Guest.boot(job, @rate, @tick), Furnace.new(@seed), @tick)
 }
 
 data Result { outcome: Outcome, rounds: List<Round>, plant: Plant }
@@ -113,7 +114,7 @@ test "wherever the link is cut before the last acknowledgment, the original carr
       expect result.outcome == :handed_over(pause)
     } else if cut_at >= pause.began_at {
       expect result.outcome == :link_failed_in_pause(pause)
-      if result.plant.spare.registers.workload == :database { whole_copies_left_idle += 1 }
+      if result.plant.spare.registers.job.workload == :database { whole_copies_left_idle += 1 }
     } else {
       expect result.outcome is :link_failed_in_round(_, _) | :link_failed_in_pause(_)
     }

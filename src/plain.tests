@@ -3,7 +3,8 @@
 import bitset { BitSet }
 import ./control
 import ./furnace { Furnace, Tick }
-import ./guest { Rate, Throttle, Workload }
+import ./guest { Throttle }
+import ./job { Rate, Workload }
 import ./link { Link }
 import ./memory { Memory, Page, words_per_page }
 import ./migration { Outcome, Pause, Round }

@@ -1,8 +1,7 @@
-import ./guest { Registers, Workload, min_pages }
+import ./job { Job, Workload, min_pages }
 
 fn small_plant(workload: Workload) -> Plant {
-  registers = Registers { workload, rate: 1000, random: 7 }
-  Plant.new(Guest.boot(min_pages, 10ms, registers), Furnace.new(7), 10ms)
+  Plant.new(Guest.boot(Job { workload, seed: 7 }, 1000, 10ms), Furnace.new(7), 10ms)
 }
 
 fn Plant.copy_everything(edit self) {

@@ -1,12 +1,13 @@
 // Runs a furnace through a migration, and then again without one, and compares the two runs.
 import ./furnace { Furnace, Tick }
-import ./guest { Guest, Rate, Registers, Throttle, Workload }
+import ./guest { Guest, Throttle }
+import ./job { Job, PageCount, Rate, Workload }
 import ./link { Link }
 import ./migration { Outcome, Round, migrate }
 import ./plant { Plant, Received }
 
 pub data Scenario {
-  pages: Size,
+  pages: PageCount,
   workload: Workload,
   rate: Rate,
   seed: u64,
@@ -51,8 +52,8 @@ pub fn Scenario.run(self) -> Summary {
 }
 
 fn Scenario.boot(self) -> Plant {
-  registers = Registers { workload: @workload, rate: @rate, random: @seed }
-  Plant.new(Guest.boot(@pages, @tick, registers), Furnace.new(@seed), @tick)
+  job = Job { workload: @workload, seed: @seed, page_count: @pages }
+  Plant.new(Guest.boot(job, @rate, @tick), Furnace.new(@seed), @tick)
 }
 
 data Migrated { outcome: Outcome, received: List<Received>, glass_celsius: F64, writes: Size }

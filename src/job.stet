@@ -1,0 +1,85 @@
+// The guest's background job, which has all of memory but the control loop's pages.
+//
+// What a write does depends only on its number, so the writes can be looked up in any order.
+import ./control
+import ./memory { Slot, page_bytes, words_per_page }
+
+// Each write rewrites one record.
+pub table Workload | usual_rate: Rate | record_words: RecordWords {
+  idle             | 0                | 1  // Does nothing.
+  historian        | 20_000           | 64  // Appends to a ring that takes all of its memory.
+  database         | 15_000           | 8  // Updates rows, nine in ten of them in the first 1/16.
+  camera           | 60_000           | 512  // Writes whole pages to frame buffers in the first quarter.
+  flood            | 5_000_000        | 1  // Writes single words anywhere.
+}
+
+// Writes per second, when the job isn't throttled.
+pub type Rate = Int where 0 <= it <= 100_000_000
+
+type RecordWords = Int where 1 <= it <= words_per_page
+
+pub const min_pages = 16  // The control loop's pages, and enough for each workload's regions.
+pub const max_pages = (1 << 40) / page_bytes
+
+pub type PageCount = Int where min_pages <= it <= max_pages
+
+// `page_count` is the size of the whole guest.
+pub data Job { workload: Workload = :idle, seed: u64 = 0, page_count: PageCount = min_pages }
+
+// The noise that fills a page at boot, so that no page can be told from another without copying it.
+pub inline fn Job.boot_salt(self, page: Size) -> u64 { split_mix(@seed, u64(page)) }
+
+// The random number that a write mixes into its record.
+pub inline fn Job.salt(self, number: Size) -> u64 {
+  split_mix(@seed, u64(@page_count) +% u64(number))
+}
+
+// The page that a write goes to.
+pub fn Job.page_of(self, number: Size) -> Size {
+  // However much or little the job runs, it can't influence the control loop.
+  claim control.page_count <= result < @page_count
+
+  if @is_scattered() { return @scattered_page(@salt(number)) }
+  control.page_count + number / @records_per_page() % @ring_pages()
+}
+
+// Where in its page a write's record starts.
+pub fn Job.slot_of(self, number: Size) -> Slot {
+  if @is_scattered() { return @scattered_slot(@salt(number)) }
+  number % @records_per_page() * @workload.record_words
+}
+
+// Whether each write's salt picks its record. If not, the writes go round and round a ring.
+pub inline fn Job.is_scattered(self) -> Bool { @workload is :database | :flood }
+
+pub inline fn Job.records_per_page(self) -> Size { words_per_page / @workload.record_words }
+
+// A ring starts at the job's first page.
+pub inline fn Job.ring_pages(self) -> Size {
+  if @workload == :camera { @own_pages().ceil_div(4) } else { @own_pages() }
+}
+
+// Taken as a fraction of 2^64, the salt says how far into its span of pages the record is.
+pub inline fn Job.scattered_page(self, salt: u64) -> Size {
+  control.page_count + Int(salt.mul_high(@span(salt)))
+}
+
+pub inline fn Job.scattered_slot(self, salt: u64) -> Slot {
+  slot = Int((salt *% @span(salt)) >> 55)
+  slot - slot % @workload.record_words
+}
+
+inline fn Job.span(self, salt: u64) -> u64 {
+  is_hot = @workload == :database and salt % 10 != 0
+  u64(if is_hot { @own_pages().ceil_div(16) } else { @own_pages() })
+}
+
+inline fn Job.own_pages(self) -> Size { @page_count - control.page_count }
+
+// The number that SplitMix64 gives after it has given `skipped` others.
+inline fn split_mix(seed: u64, skipped: u64) -> u64 {
+  var mixed = seed +% 0x9e37_79b9_7f4a_7c15 *% (skipped +% 1)
+  mixed = (mixed ^ (mixed >> 30)) *% 0xbf58_476d_1ce4_e5b9
+  mixed = (mixed ^ (mixed >> 27)) *% 0x94d0_49bb_1331_11eb
+  mixed ^ (mixed >> 31)
+}
