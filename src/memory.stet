@@ -36,16 +36,21 @@ pub inline fn Memory.store(edit self, page: Size, slot: Slot, value: u64) {
 
 // Rewrites a run of words in one page, each from its old value and `salt`. A stale word therefore
 // stays wrong when it's rewritten, so later work can't hide a page that a migration missed.
+pub inline fn stir_words(edit words: Page, first: Slot, count: Size, salt: u64) {
+  require first + count <= words_per_page
+
+  for slot in first..first + count {
+    words[slot] = words[slot].rotate_left(7) +% salt +% u64(slot)
+  }
+}
+
 pub inline fn Memory.stir(edit self, page: Size, first: Slot, count: Size, salt: u64) {
   require first + count <= words_per_page
   claim @has_logged_changes_since(old self)
   claim every other in 0..@pages.size { other == page or @pages[other] == (old @pages)[other] }
 
   @written.add(page)
-  edit words = @pages[page]
-  for slot in first..first + count {
-    words[slot] = words[slot].rotate_left(7) +% salt +% u64(slot)
-  }
+  stir_words(edit @pages[page], first, count, salt)
 }
 
 // Stores a page that came from another machine. That isn't the guest's write, so it isn't logged.

@@ -37,7 +37,10 @@ fn Guest.draw(edit self) -> u64 {
 }
 
 fn Guest.rewrite(edit self, address: Size, words: Size, salt: u64) {
-  @memory.stir(address / words_per_page, address % words_per_page, words, salt)
+  (page, first) = (address / words_per_page, address % words_per_page)
+  for slot in first..first + words {
+    @memory.store(page, slot, @memory.load(page, slot).rotate_left(7) +% salt +% u64(slot))
+  }
 }
 
 // Makes the background job's next write.

@@ -1,0 +1,43 @@
+import sim
+import ./job { Workload, min_pages }
+import ./page_set { Group }
+import ./plain
+
+// Copies any pages at any times, so that many on the spare end up stale or blank.
+fn expect_plain_bytes(job: Job, steps: Size, most_writes: Size) {
+  var guest = plain.boot(job.page_count, job.workload, job.seed)
+  var journal = Journal.new(job.page_count)
+  var spare = List.filled(job.page_count, blank)
+  for step in 0..steps {
+    for _ in 0..Sim.below(sim.one_of([1, 10, most_writes])) { guest.write() }
+    number = Sim.below(journal.by_group.size)
+    group = Group { number, bits: sim.one_of([u64.max_value(), job.salt(step)]) }
+    journal.add(group, guest.writes_done)
+    for page in 0..job.page_count {
+      if group.has(page) { spare[page] = guest.memory.pages[page] }
+    }
+  }
+
+  for _ in 0..Sim.below(3) { guest.write() }
+  var expected = List<PagePair>()
+  for page in control.page_count..job.page_count {
+    expected.push(PagePair { original: guest.memory.pages[page], spare: spare[page] })
+  }
+
+  writes = guest.writes_done
+  differing = expected.count(pair => pair.original != pair.spare)
+  expect count_differing_pages(job, writes, journal) == differing
+  for stage_writes in [writes, writes / 3 + 1] {
+    replayed = run(job, writes, journal, stage_writes, keeps_pages: true)
+    expect replayed.pages.flatten() == expected and replayed.differing == differing
+  }
+}
+
+test "both memories end up as the plain version's do, in one stage or several" (
+  workload: Workload,
+  seed: u64,
+) {
+  set_time_limit(120s)
+  page_count = min_pages + Sim.below(sim.one_of([3, 120, 600]))
+  expect_plain_bytes(Job { workload, seed, page_count }, Sim.below(12), 400)
+}
