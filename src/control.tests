@@ -1,5 +1,5 @@
-import bitset { BitSet }
 import ./furnace { Furnace }
+import ./page_set { PageSet }
 
 fn booted(tick: Tick) -> Memory {
   var memory = Memory.zeroed(page_count)
@@ -30,7 +30,7 @@ test "a furnace that's left on one command drifts away" {
 }
 
 test "each tick writes the same number of pages" {
-  var memory = booted(1ms), dirty = BitSet.new()
+  var memory = booted(1ms), dirty = PageSet.empty(page_count)
   _ = memory.collect_written(edit dirty)
   for _ in 0..history_size + 1 {
     _ = step(edit memory, Reading { millidegrees: 1_450_000, level_microns: 0 })

@@ -1,8 +1,13 @@
 // The software that's migrated: the control loop, and a background job that has the rest of memory.
+//
+// Nothing reads the job's pages while it runs, so its writes are only counted and logged here.
+// They're made later, a page at a time, by replay.stet.
 import ./control
+import ./dirty_log { DirtyLog }
 import ./furnace { Command, Reading, Tick }
 import ./job { Job, Rate }
 import ./memory { Memory, words_per_page }
+import ./page_set { PageSet }
 
 // The percentage of its time that the background job is held back.
 pub type Throttle = Int where 0 <= it <= 100
@@ -17,11 +22,15 @@ pub data Registers {
 
 const whole_write = 1_000_000 * 100  // Work is counted in microseconds times percent.
 
-pub data Guest { memory: Memory, registers: Registers = Registers {} }
+pub data Guest {
+  memory: Memory = Memory.zeroed(control.page_count),  // The control loop's pages.
+  registers: Registers = Registers {},
+  writes_collected: Size = 0,  // How many of the job's writes `collect_written` has accounted for.
+}
 
 pub fn Guest.boot(job: Job, rate: Rate, tick: Tick) -> Guest {
-  var memory = Memory.zeroed(job.page_count)
-  for page in 0..job.page_count { memory.stir(page, 0, words_per_page, job.boot_salt(page)) }
+  var memory = Memory.zeroed(control.page_count)
+  for page in 0..control.page_count { memory.stir(page, 0, words_per_page, job.boot_salt(page)) }
 
   control.boot(edit memory, tick)
   Guest { memory, registers: Registers { job, rate } }
@@ -32,22 +41,24 @@ pub fn Guest.control(edit self, reading: Reading) -> Command { control.step(edit
 // Runs the background job for this much virtual time.
 pub fn Guest.work(edit self, time: Duration, throttle: Throttle) {
   require 0s <= time <= 1s
-  claim @memory.has_logged_changes_since(old @memory)
 
   // However much or little it runs, it can't influence the control loop.
-  claim every page in 0..min(control.page_count, @memory.pages.size) {
-    @memory.pages[page] == (old @memory).pages[page]
-  }
+  claim identical(@memory, old @memory)
 
   progress = @registers.partial_write + time.micros() * (100 - throttle) * @registers.rate
   @registers.partial_write = progress % whole_write
-  job = @registers.job
-  if job.workload == :idle { return }
+  if @registers.job.workload != :idle { @registers.writes_done += progress / whole_write }
+}
 
-  for _ in 0..progress / whole_write {
-    number = @registers.writes_done
-    words = job.workload.record_words
-    @memory.stir(job.page_of(number), job.slot_of(number), words, job.salt(number))
-    @registers.writes_done += 1
-  }
+// Adds the pages that were written since the last call to `dirty`, and returns how many they are.
+pub fn Guest.collect_written(edit self, edit log: DirtyLog, edit dirty: PageSet) -> Size {
+  by_job = log.collect(@registers.job, @writes_collected, @registers.writes_done, edit dirty)
+  @writes_collected = @registers.writes_done
+  by_job + @memory.collect_written(edit dirty)
+}
+
+// Forgets what has been written so far, without working out where it went.
+pub fn Guest.forget_written(edit self) {
+  @writes_collected = @registers.writes_done
+  @memory.forget_written()
 }

@@ -43,6 +43,11 @@ pub fn Job.page_of(self, number: Size) -> Size {
   control.page_count + number / @records_per_page() % @ring_pages()
 }
 
+// Whether none of the writes `from..to` goes to the page.
+pub spec fn Job.leaves_alone(self, page: Size, from: Size, to: Size) -> Bool {
+  every number in from..to { @page_of(number) != page }
+}
+
 // Where in its page a write's record starts.
 pub fn Job.slot_of(self, number: Size) -> Slot {
   if @is_scattered() { return @scattered_slot(@salt(number)) }

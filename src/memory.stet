@@ -1,8 +1,7 @@
-// A machine's memory, which logs the pages that are written, as a hypervisor's dirty log does.
-//
-// The log has one bit for each page, so a write costs one more bit to set, and the log of 256 MiB
-// is 8 KiB and stays in the processor's nearest cache.
+// Memory that's read and written as the guest runs, as the control loop's is. It logs the pages
+// that are written, with one bit for each.
 import bitset { BitSet }
+import ./page_set { PageSet }
 
 pub const words_per_page = 512
 pub const page_bytes = words_per_page * 8
@@ -56,15 +55,21 @@ pub inline fn Memory.stir(edit self, page: Size, first: Slot, count: Size, salt:
 // Stores a page that came from another machine. That isn't the guest's write, so it isn't logged.
 pub fn Memory.receive(edit self, page: Size, contents: Page) { @pages[page] = contents }
 
+pub fn Memory.forget_written(edit self) { @written.clear() }
+
 // Moves the logged pages into `dirty`, and returns how many the log had.
-pub fn Memory.collect_written(edit self, edit dirty: BitSet) -> Size {
+pub fn Memory.collect_written(edit self, edit dirty: PageSet) -> Size {
   claim @pages == old @pages
-  claim every page: Size {
+  tested claim every page in 0..@pages.size {
     dirty.has(page) == ((old dirty).has(page) or (old @written).has(page))
   }
 
-  count = @written.count()
-  dirty.add_all(@written)
+  var count = 0
+  for page in @written.iter() {
+    dirty.add(page)
+    count += 1
+  }
+
   @written.clear()
   count
 }

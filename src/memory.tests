@@ -1,3 +1,5 @@
+import ./helpers { pages_in, set_of }
+
 const page_count = 70  // The log takes more than one word.
 
 type PageNumber = Int where 0 <= it < page_count
@@ -17,9 +19,9 @@ test "the log has exactly the pages written since it was last collected" (steps:
         model.add(page)
       }
       :collect => {
-        var dirty = BitSet.new()
+        var dirty = PageSet.empty(page_count)
         expect memory.collect_written(edit dirty) == model.size
-        expect dirty.list() == model.keys().sorted()
+        expect pages_in(dirty.groups()) == model.keys().sorted()
         model = Set()
       }
     }
@@ -27,11 +29,11 @@ test "the log has exactly the pages written since it was last collected" (steps:
 }
 
 test "collecting adds to the pages that were already dirty" {
-  var memory = Memory.zeroed(4), dirty = BitSet.of([0, 3])
+  var memory = Memory.zeroed(4), dirty = set_of([0, 3], 4)
   memory.store(1, 0, 5)
   memory.store(3, 0, 5)
   expect memory.collect_written(edit dirty) == 2
-  expect dirty.list() == [0, 1, 3]
+  expect pages_in(dirty.groups()) == [0, 1, 3]
 }
 
 test "stirring changes only its run of words, and keeps a difference alive" {

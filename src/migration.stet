@@ -3,10 +3,11 @@
 // Just after each control tick, the original sends as many dirty pages as can be acknowledged by
 // the next one, while the guest runs on. The last message goes at the same point, with the guest
 // paused. All times count from the start of the migration.
-import bitset { BitSet }
 import ./control
+import ./dirty_log { DirtyLog }
 import ./guest { Throttle }
 import ./link { Link }
+import ./page_set { Group, PageSet }
 import ./plant { Plant }
 import ./policy { Decision, Policy }
 import ./sweep { Sweep }
@@ -42,7 +43,7 @@ pub fn migrate(
 ) -> Outcome {
   require plant.selector == :original, plant.paused_for == 0s
   claim terminates
-  claim if result is :handed_over(_) { plant.has_exact_copy() }
+  tested claim if result is :handed_over(_) { plant.has_exact_copy() }
   claim (plant.selector == :spare) == (result is :handed_over(_))
   claim if result is :handed_over(pause) | :link_failed_in_pause(pause) {
     pause.length == plant.paused_for and pause.length < plant.tick
@@ -63,11 +64,11 @@ pub fn migrate(
     return :tick_too_short(pause_length(link, control.pages_written_per_tick))
   }
 
-  page_count = plant.original.memory.pages.size
+  page_count = plant.page_count()
   var policy = Policy.new(page_count, capacity, max_throttle)
-  var transfer = Transfer { link, sweep: Sweep.over_all(page_count) }, number = 0
+  var transfer = Transfer { link, log: DirtyLog.new(page_count), sweep: Sweep.over_all(page_count) }
+  var number = 0
   plant.prepare_spare()
-  _ = plant.collect_written(edit transfer.sweep.dirty)
 
   loop {
     // This is why the last message is enough to make the copy exact.
@@ -80,21 +81,21 @@ pub fn migrate(
     (sent, working_set) = transfer.copy_round(edit plant, throttle)
       else return :link_failed_in_round(number, transfer.now)
 
-    remainder = transfer.sweep.dirty.list()
+    left = transfer.sweep.dirty.count()
     round = Round {
       number,
       throttle,
       ended_at: transfer.now,
       sent,
-      left: remainder.size,
+      left,
       working_set,
       forecast: pause_length(link, working_set),
-      decision: policy.decide(remainder.size, working_set),
+      decision: policy.decide(left, working_set),
     }
 
     rounds.push(round)
     match round.decision {
-      :pause => return transfer.finish(edit plant, remainder)
+      :pause => return transfer.finish(edit plant, left)
       :give_up => return :guest_too_busy(round)
       :shorten | :copy_again | :throttle | :retry => {}
     }
@@ -104,22 +105,20 @@ pub fn migrate(
 fn pause_length(link: Link, pages: Size) -> Duration { switch_time + link.round_trip(pages) }
 
 // What's true just after each tick: the original drives, and the spare has every page but these.
-spec fn is_up_to_date(plant: Plant, dirty: BitSet) -> Bool {
-  (original, spare) = (plant.original.memory.pages, plant.spare.memory.pages)
+spec fn is_up_to_date(plant: Plant, dirty: PageSet) -> Bool {
   plant.selector == :original
     and plant.paused_for == 0s
-    and spare.size == original.size
-    and every page in 0..original.size { dirty.has(page) or spare[page] == original[page] }
+    and every page in 0..plant.page_count() { dirty.has(page) or plant.is_current(page) }
 }
 
-type Transfer { link: Link, sweep: Sweep, now: Duration = 0s }
+type Transfer { link: Link, log: DirtyLog, sweep: Sweep, now: Duration = 0s }
 
 // Returns the pages sent and the working set, or none if the link failed.
 fn Transfer.copy_round(edit self, edit plant: Plant, throttle: Throttle) -> (Size, Size)? {
   proved require is_up_to_date(plant, @sweep.dirty)
   proved require @link.round_trip(1) <= plant.tick
   claim terminates
-  claim if result is not none {
+  tested claim if result is not none {
     is_up_to_date(plant, @sweep.dirty)
   } else {
     @link.cut_at is not none
@@ -132,16 +131,16 @@ fn Transfer.copy_round(edit self, edit plant: Plant, throttle: Throttle) -> (Siz
   loop {
     invariant is_up_to_date(plant, @sweep.dirty) and plant.tick == old plant.tick
 
-    decreases plant.original.memory.pages.size - @sweep.cursor
+    decreases plant.page_count() - @sweep.cursor
 
     batch = @sweep.take_batch(batch_limit)
-    if @link.fate(@now, batch.pages.size) is not :acknowledged { return none }
-    copy_pages(edit plant, batch.pages)
+    if @link.fate(@now, batch.size) is not :acknowledged { return none }
+    copy_pages(edit plant, batch.groups)
 
     plant.advance(throttle)
     @now += plant.tick
-    sent += batch.pages.size
-    written += plant.collect_written(edit @sweep.dirty)
+    sent += batch.size
+    written += plant.collect_written(edit @log, edit @sweep.dirty)
     ticks += 1
     if batch.ends_round { return (sent, written.ceil_div(ticks)) }
   }
@@ -149,14 +148,11 @@ fn Transfer.copy_round(edit self, edit plant: Plant, throttle: Throttle) -> (Siz
 
 // Pauses the guest and sends the rest. The original waits only until the acknowledgment is due, so
 // the pause is as long if the link fails as if it doesn't.
-fn Transfer.finish(self, edit plant: Plant, remainder: [Size]) -> Outcome {
+fn Transfer.finish(self, edit plant: Plant, left: Size) -> Outcome {
   proved require is_up_to_date(plant, @sweep.dirty)
-  proved require every page: Size {
-    if @sweep.dirty.has(page) { remainder.has(page) }
-  }
-
-  proved require pause_length(@link, remainder.size) < plant.tick
-  claim if result is :handed_over(_) { plant.has_exact_copy() }
+  proved require left == @sweep.dirty.count()
+  proved require pause_length(@link, left) < plant.tick
+  tested claim if result is :handed_over(_) { plant.has_exact_copy() }
   claim (plant.selector == :spare) == (result is :handed_over(_))
   claim if result is :handed_over(pause) | :link_failed_in_pause(pause) {
     pause.length == plant.paused_for
@@ -169,17 +165,13 @@ fn Transfer.finish(self, edit plant: Plant, remainder: [Size]) -> Outcome {
   claim result is :handed_over(_)
     or (result is :link_failed_in_pause(_) and @link.cut_at is not none)
 
-  pause = Pause {
-    began_at: @now,
-    length: pause_length(@link, remainder.size),
-    pages: remainder.size,
-  }
+  pause = Pause { began_at: @now, length: pause_length(@link, left), pages: left }
 
   plant.pause(pause.length)
 
-  fate = @link.fate(@now, remainder.size)
+  fate = @link.fate(@now, left)
   if fate is not :lost {
-    copy_pages(edit plant, remainder)
+    copy_pages(edit plant, @sweep.dirty.groups())
     plant.copy_registers()
   }
 
@@ -188,14 +180,11 @@ fn Transfer.finish(self, edit plant: Plant, remainder: [Size]) -> Outcome {
   :handed_over(pause)
 }
 
-fn copy_pages(edit plant: Plant, pages: [Size]) {
+fn copy_pages(edit plant: Plant, groups: [Group]) {
   proved require plant.selector == :original
-  claim every page in pages { page < plant.original.memory.pages.size }
-  claim plant.spare.memory.pages.size == (old plant).spare.memory.pages.size
-  claim every page in 0..plant.spare.memory.pages.size {
-    source = if pages.has(page) { plant.original } else { (old plant).spare }
-    plant.spare.memory.pages[page] == source.memory.pages[page]
+  tested claim every page in 0..plant.page_count() {
+    plant.is_current(page) == ((old plant).is_current(page) or groups.any(group => group.has(page)))
   }
 
-  for page in pages { plant.copy_page(page) }
+  for group in groups { plant.copy_group(group) }
 }

@@ -33,6 +33,7 @@ fn Trial.run(self) -> Result {
   if has_moved {
     expect plant.spare.memory.pages == plant.original.memory.pages
     expect plant.spare.registers == plant.original.registers
+    expect plant.replay_and_compare()
   }
 
   ticks_before = plant.received.size

@@ -125,7 +125,7 @@ fn migrate(
 
   var policy = Policy.new(spare.size, capacity, max_throttle)
   var dirty = BitSet.new().complement(spare.size), cursor = 0, now = 0s
-  _ = plant.guest.memory.collect_written(edit dirty)
+  plant.guest.memory.forget_written()
   loop {
     (number, throttle) = (rounds.size + 1, policy.throttle)
     var sent = 0, written = 0, ticks = 0, has_ended = false
@@ -145,7 +145,9 @@ fn migrate(
       plant.advance(throttle)
       now += plant.tick
       sent += batch.size
-      written += plant.guest.memory.collect_written(edit dirty)
+      written += plant.guest.memory.written.count()
+      dirty.add_all(plant.guest.memory.written)
+      plant.guest.memory.forget_written()
       ticks += 1
     }
 

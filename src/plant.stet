@@ -2,10 +2,13 @@
 //
 // The furnace's selector switch sends the tick to one machine, and takes commands from only that
 // one. It has its own wiring, so it works whatever happens to the link between the machines.
-import bitset { BitSet }
+import ./control
+import ./dirty_log { DirtyLog }
 import ./furnace { Command, Furnace, Tick }
 import ./guest { Guest, Throttle }
-import ./memory { Memory }
+import ./journal { Journal }
+import ./page_set { Group, PageSet }
+import ./replay
 
 pub type Machine = original | spare
 
@@ -16,7 +19,8 @@ pub type Plant {
   pub readonly tick: Tick,
   pub readonly furnace: Furnace,
   pub readonly original: Guest,
-  pub readonly spare: Guest,
+  pub readonly spare: Guest = Guest {},
+  pub readonly journal: Journal,  // The copies of the job's pages.
   pub readonly selector: Machine = :original,
   pub readonly received: List<Received> = [],  // What the furnace was told, at each tick so far.
   pub readonly paused_for: Duration = 0s,      // How long the guest has been paused since the tick.
@@ -32,7 +36,7 @@ pub type Plant {
   }
 
 pub fn Plant.new(take original: Guest, take furnace: Furnace, tick: Tick) -> Plant {
-  Plant { tick, furnace, original, spare: Guest { memory: Memory.zeroed(0) } }
+  Plant { tick, furnace, journal: Journal.new(original.registers.job.page_count), original }
 }
 
 // Runs the selected machine's background job up to the next tick, and then its control loop.
@@ -47,7 +51,7 @@ pub fn Plant.advance(edit self, throttle: Throttle) {
   claim if @selector == :original { identical(@spare, old @spare) }
   claim if @selector == :spare { identical(@original, old @original) }
 
-  claim @original.memory.has_logged_changes_since(old @original.memory)
+  tested claim @original.memory.has_logged_changes_since(old @original.memory)
   claim @paused_for == 0s and @tick == old @tick
 
   edit guest = if @selector == :original { @original } else { @spare }
@@ -69,22 +73,30 @@ pub fn Plant.pause(edit self, length: Duration) {
   @paused_for += length
 }
 
-// Gives the spare blank memory of the original's size.
+pub inline fn Plant.page_count(self) -> Size { @original.registers.job.page_count }
+
+// Gives the spare blank memory, and starts the original's log of written pages afresh.
 pub fn Plant.prepare_spare(edit self) {
   proved require @selector == :original
 
-  @spare = Guest { memory: Memory.zeroed(@original.memory.pages.size) }
+  @spare = Guest {}
+  @journal = Journal.new(@page_count())
+  @original.forget_written()
 }
 
 // Moves the original's log of written pages into `dirty`, and returns how many it had.
-pub fn Plant.collect_written(edit self, edit dirty: BitSet) -> Size {
-  @original.memory.collect_written(edit dirty)
+pub fn Plant.collect_written(edit self, edit log: DirtyLog, edit dirty: PageSet) -> Size {
+  @original.collect_written(edit log, edit dirty)
 }
 
-pub fn Plant.copy_page(edit self, page: Size) {
+// The control loop's pages are copied at once, and the job's when the journal is replayed.
+pub fn Plant.copy_group(edit self, group: Group) {
   proved require @selector == :original
 
-  @spare.memory.receive(page, @original.memory.pages[page])
+  @journal.add(group, @original.registers.writes_done)
+  for page in 0..control.page_count {
+    if group.has(page) { @spare.memory.receive(page, @original.memory.pages[page]) }
+  }
 }
 
 pub fn Plant.copy_registers(edit self) {
@@ -93,8 +105,28 @@ pub fn Plant.copy_registers(edit self) {
   @spare.registers = @original.registers
 }
 
+// Whether the spare's page is the same as the original's. One of the job's is, if it was copied
+// after the last write to it.
+pub spec fn Plant.is_current(self, page: Size) -> Bool {
+  if page < control.page_count {
+    return @spare.memory.pages.get(page) == @original.memory.pages.get(page)
+  }
+
+  registers = @original.registers
+  @journal.last_copy(page) is some(copied)
+    and registers.job.leaves_alone(page, copied, registers.writes_done)
+}
+
 pub spec fn Plant.has_exact_copy(self) -> Bool {
-  @spare.memory.pages == @original.memory.pages and @spare.registers == @original.registers
+  @spare.registers == @original.registers and every page in 0..@page_count() { @is_current(page) }
+}
+
+// Makes the job's writes and the journal's copies, and compares the two machines word for word.
+pub fn Plant.replay_and_compare(self) -> Bool {
+  registers = @original.registers
+  replay.count_differing_pages(registers.job, registers.writes_done, @journal) == 0
+    and @spare.memory.pages == @original.memory.pages
+    and @spare.registers == registers
 }
 
 // Throws the selector, which nothing else does.

@@ -1,3 +1,4 @@
+import ./helpers { whole_memory }
 import ./job { Job, Workload, min_pages }
 
 fn small_plant(workload: Workload) -> Plant {
@@ -6,7 +7,7 @@ fn small_plant(workload: Workload) -> Plant {
 
 fn Plant.copy_everything(edit self) {
   @prepare_spare()
-  for page in 0..min_pages { @copy_page(page) }
+  @copy_group(Group { number: 0, bits: (1 << min_pages) - 1 })
   @copy_registers()
 }
 
@@ -32,6 +33,7 @@ test "after a handover the spare does what the original would have" (workload: W
   var moved = small_plant(workload), unmoved = small_plant(workload)
   moved.run_for(30ms)
   moved.copy_everything()
+  expect moved.replay_and_compare()
   moved.hand_over()
   at_handover = copy moved.original
   moved.run_for(20ms)
@@ -40,8 +42,8 @@ test "after a handover the spare does what the original would have" (workload: W
   expect moved.received.map(entry => entry.from)
     == [:original, :original, :original, :spare, :spare]
   expect moved.received.map(entry => entry.command) == unmoved.received.map(entry => entry.command)
-  expect moved.spare.memory.pages == unmoved.original.memory.pages
-  expect moved.original.memory.pages == at_handover.memory.pages
+  expect whole_memory(moved.spare) == whole_memory(unmoved.original)
+  expect whole_memory(moved.original) == whole_memory(at_handover)
 }
 
 test "a spare with a whole copy doesn't run until it's selected" {
@@ -50,4 +52,21 @@ test "a spare with a whole copy doesn't run until it's selected" {
   plant.run_for(20ms)
   expect plant.received.all(entry => entry.from == :original)
   expect plant.spare.registers.writes_done == 0
+}
+
+test "the comparison at handover notices one word, or one register" {
+  var exact = small_plant(:flood)
+  exact.run_for(30ms)
+  exact.copy_everything()
+  expect exact.replay_and_compare()
+
+  var changed_word = copy exact, changed_register = copy exact, missed_write = copy exact
+  changed_word.spare.memory.store(3, 511, 0)
+  changed_register.spare.registers.partial_write = 1
+  missed_write.original.work(1ms, 0)
+  missed_write.copy_registers()
+  expect missed_write.original.registers.writes_done == 31
+  for plant in [changed_word, changed_register, missed_write] {
+    expect not plant.replay_and_compare()
+  }
 }

@@ -33,7 +33,7 @@ pub fn Scenario.run(self) -> Summary {
   var rounds = List<Round>()
   migrated = @run_with_migration(edit rounds)
 
-  // The first run's two memories have been freed by now.
+  // Only the control loop's memory can affect a command, so this run's writes aren't replayed.
   var unmoved = @boot()
   for _ in migrated.received { unmoved.advance(0) }
   if first_different_command(migrated.received, unmoved.received) is some(tick) {
@@ -62,7 +62,10 @@ fn Scenario.run_with_migration(self, edit rounds: List<Round>) -> Migrated {
   var plant = @boot()
   plant.run_for(@before)
   outcome = migrate(edit plant, @link, @max_throttle, edit rounds)
-  if outcome is :handed_over(_) and not is_same_state(plant.original, plant.spare) {
+
+  // This is where the job's pages are written and copied, so it's done however the migration ended.
+  is_exact = plant.replay_and_compare()
+  if outcome is :handed_over(_) and not is_exact {
     panic("the spare differs from the original at handover")
   }
 
@@ -74,10 +77,6 @@ fn Scenario.run_with_migration(self, edit rounds: List<Round>) -> Migrated {
     glass_celsius: plant.furnace.glass_celsius,
     writes: driver.registers.writes_done,
   }
-}
-
-fn is_same_state(a: Guest, b: Guest) -> Bool {
-  a.memory.pages == b.memory.pages and a.registers == b.registers
 }
 
 fn first_different_command(a: [Received], b: [Received]) -> Size? {

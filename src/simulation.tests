@@ -1,6 +1,7 @@
 import sim
 import ./furnace { Command }
 import ./plain
+import ./replay
 
 const small = Scenario {
   pages: 100,
@@ -27,15 +28,6 @@ test "if the link fails, the original has every tick and loses no work" {
   expect summary.outcome == :link_failed_in_round(1, 2ms)
   expect summary.ticks_on_original == 52 and summary.ticks_on_spare == 0
   expect summary.writes == 52 and summary.writes_without_migration == 52
-}
-
-test "the comparison at handover notices one word, or one register" {
-  guest = small.boot().original
-  var changed_word = copy guest, changed_register = copy guest
-  changed_word.memory.store(99, 511, 0)
-  changed_register.registers.partial_write = 1
-  expect is_same_state(guest, guest)
-  expect not is_same_state(guest, changed_word) and not is_same_state(guest, changed_register)
 }
 
 test "the comparison of commands notices a change, whoever sent it" {
@@ -71,8 +63,20 @@ fn any_scenario(workload: Workload, seed: u64) -> Scenario {
   }
 }
 
-test "a run ends as the plain version's does" (workload: Workload, seed: u64) {
+test "a run has the plain version's summary, and leaves the same bytes on both machines" (
+  workload: Workload,
+  seed: u64,
+) {
   set_time_limit(120s)
   scenario = any_scenario(workload, seed)
-  expect scenario.run() == plain.run(scenario).summary
+  expected = plain.run(scenario)
+  expect scenario.run() == expected.summary
+
+  var plant = scenario.boot(), rounds = List<Round>()
+  plant.run_for(scenario.before)
+  _ = migrate(edit plant, scenario.link, scenario.max_throttle, edit rounds)
+  (job, writes) = (plant.original.registers.job, plant.original.registers.writes_done)
+  pairs = replay.run(job, writes, plant.journal, writes, keeps_pages: true).pages.flatten()
+  expect plant.original.memory.pages + pairs.map(pair => pair.original) == expected.original
+  expect plant.spare.memory.pages + pairs.map(pair => pair.spare) == expected.spare
 }
