@@ -33,14 +33,17 @@ pub inline fn Memory.store(edit self, page: Size, slot: Slot, value: u64) {
   @pages[page][slot] = value
 }
 
-// Rewrites a run of words in one page, each from its old value and `salt`. A stale word therefore
-// stays wrong when it's rewritten, so later work can't hide a page that a migration missed.
+// A write makes each word from its old value and `salt`. A stale word therefore stays wrong when
+// it's rewritten, so later work can't hide a page that a migration missed.
+pub inline fn stirred(word: u64, salt: u64, slot: u64) -> u64 {
+  word.rotate_left(7) +% salt +% slot
+}
+
+// Rewrites a run of words in one page.
 pub inline fn stir_words(edit words: Page, first: Slot, count: Size, salt: u64) {
   require first + count <= words_per_page
 
-  for slot in first..first + count {
-    words[slot] = words[slot].rotate_left(7) +% salt +% u64(slot)
-  }
+  for slot in first..first + count { words[slot] = stirred(words[slot], salt, u64(slot)) }
 }
 
 pub inline fn Memory.stir(edit self, page: Size, first: Slot, count: Size, salt: u64) {

@@ -5,11 +5,13 @@
 // it's booted, written, copied, written again and so on, and at last compared with the spare's. The
 // bytes come out as they would in order of time, but they never leave a core's nearest cache, all
 // cores can work at once, and a page needn't be kept once it has been compared.
+import arrays
 import parallel
+import cpu/simd512
 import ./control
 import ./job { Job }
 import ./journal { Delivery, Journal }
-import ./memory { Page, stir_words, words_per_page }
+import ./memory { Page, stir_words, stirred, words_per_page }
 import ./page_set { bit_of, group_pages }
 import ./write_index { WriteIndex }
 
@@ -69,32 +71,97 @@ pub fn run(
 // The writes `from..to`, and the copies that were made among them.
 data Stage { job: Job, from: Size, to: Size, region_pages: Size, keeps_pages: Bool }
 
-fn Stage.run_ring(self, region: Size, journal: Journal, edit kept: List<PagePair>) -> Size {
-  (per_page, words) = (@job.records_per_page(), @job.workload.record_words)
-  lap = @job.ring_pages() * per_page
+simd fn Stage.run_ring(self, region: Size, journal: Journal, edit kept: List<PagePair>) -> Size {
+  simd512.enable()
+  if @job.workload == :camera {
+    @run_camera(region, journal, edit kept)
+  } else {
+    @run_historian(region, journal, edit kept)
+  }
+}
+
+// A page is rewritten whole once in each lap of the ring, and takes many laps at a time.
+inline fn Stage.run_camera(
+  self,
+  region: Size,
+  journal: Journal,
+  edit kept: List<PagePair>,
+) -> Size {
+  lap = @job.ring_pages()
+  var salts = [u64(0); 64]
   @each_page(region, edit kept, (page, edit pair) => {
-    // The page's next write is to this record, in the lap that reaches the page at `lap_start`.
-    var lap_start = @from / lap * lap + (page - control.page_count) * per_page
-    var record = (@from - lap_start).clamp(0, per_page)
-    is_in_ring = page - control.page_count < @job.ring_pages()
+    place = page - control.page_count
+    var next = if place < lap { place + (@from - place).ceil_div(lap) * lap } else { @to }
     @write_and_copy(page, journal, edit pair, (edit original, until) => {
-      while is_in_ring {
-        if record == per_page { (lap_start, record) = (lap_start + lap, 0) }
-        if lap_start + record >= until { break }
-        stir_words(edit original, record * words, words, @job.salt(lap_start + record))
-        record += 1
+      while next < until {
+        laps = min((until - next).ceil_div(lap), salts.size)
+        for k in 0..laps { salts[k] = @job.salt(next + k * lap) }
+        for eighth in 0..8 { stir_eighth(edit original, eighth, salts[..laps]) }
+        next += laps * lap
       }
     })
   })
 }
 
-fn Stage.run_scattered(
+// A page's eight records are written in turn, once in each lap. An idle job has no writes to make.
+inline fn Stage.run_historian(
+  self,
+  region: Size,
+  journal: Journal,
+  edit kept: List<PagePair>,
+) -> Size {
+  lap = @job.ring_pages() * 8
+  first_lap = @from / lap * lap
+  @each_page(region, edit kept, (page, edit pair) => {
+    // The page's next write is to this record, in the lap that reaches the page at `arrival`.
+    var arrival = first_lap + (page - control.page_count) * 8
+    var record = (@from - arrival).clamp(0, 8)
+    @write_and_copy(page, journal, edit pair, (edit original, until) => {
+      while arrival < until {
+        end = min(until - arrival, 8)
+        salts = arrays.map([0, 1, 2, 3, 4, 5, 6, 7], k => @job.salt(arrival + k))
+        for k in record..end { stir_eighth(edit original, k, [salts[k]]) }
+        if end < 8 {
+          record = end
+          break
+        }
+
+        (arrival, record) = (arrival + lap, 0)
+      }
+    })
+  })
+}
+
+// Takes an eighth of a page through all the salts, while it stays in eight vector registers.
+inline fn stir_eighth(edit words: Page, eighth: Size, salts: [u64]) {
+  require eighth < 8
+
+  first = eighth * 64
+  var rows = [[u64(0); 8]; 8]
+  for i in 0..8 {
+    for k in 0..8 { rows[i][k] = words[first + i * 8 + k] }
+  }
+
+  for salt in salts {
+    shifted = salt +% u64(first)
+    for i in 0..8 {
+      for k in 0..8 { rows[i][k] = stirred(rows[i][k], shifted, u64(i * 8 + k)) }
+    }
+  }
+
+  for i in 0..8 {
+    for k in 0..8 { words[first + i * 8 + k] = rows[i][k] }
+  }
+}
+
+simd fn Stage.run_scattered(
   self,
   region: Size,
   index: WriteIndex,
   journal: Journal,
   edit kept: List<PagePair>,
 ) -> Size {
+  simd512.enable()
   sorted = index.sort_region(region)
   @each_page(region, edit kept, (page, edit pair) => {
     writes = sorted.to_page(page - region * @region_pages)
@@ -120,14 +187,16 @@ inline fn Stage.each_page(
   var pair = PagePair { original: blank, spare: blank }, differing = 0
   for page in first..min((region + 1) * @region_pages, @job.page_count) {
     if @from == 0 {
-      pair = PagePair { original: blank, spare: blank }
-      stir_words(edit pair.original, 0, words_per_page, @job.boot_salt(page))
+      salt = @job.boot_salt(page)
+      for slot in 0..words_per_page { pair.original[slot] = stirred(0, salt, u64(slot)) }
     } else {
       pair = kept[page - first]
     }
 
     advance(page, edit pair)
-    differing += Int(pair.original != pair.spare)
+    var changed_bits: u64 = 0
+    for slot in 0..words_per_page { changed_bits |= pair.original[slot] ^ pair.spare[slot] }
+    differing += Int(changed_bits != 0)
     if @keeps_pages {
       if @from == 0 { kept.push(pair) } else { kept[page - first] = pair }
     }
@@ -145,12 +214,31 @@ inline fn Stage.write_and_copy(
   edit pair: PagePair,
   write_until: fn(edit Page, Size),
 ) {
+  var has_spare = @from > 0
   for delivery in journal.by_group[page / group_pages] {
     if (delivery.bits & bit_of(page)) != 0 and @from <= delivery.writes_done <= @to {
       write_until(edit pair.original, delivery.writes_done)
-      pair.spare = pair.original
+      copy_page(pair.original, edit pair.spare)
+      has_spare = true
     }
   }
 
   write_until(edit pair.original, @to)
+
+  // Until its first copy, the spare's page is blank.
+  if not has_spare { pair.spare = blank }
+}
+
+// An assignment would call a routine whose vectors are half as wide.
+inline fn copy_page(from: Page, edit to: Page) {
+  for eighth in 0..8 {
+    var rows = [[u64(0); 8]; 8]
+    for i in 0..8 {
+      for k in 0..8 { rows[i][k] = from[eighth * 64 + i * 8 + k] }
+    }
+
+    for i in 0..8 {
+      for k in 0..8 { to[eighth * 64 + i * 8 + k] = rows[i][k] }
+    }
+  }
 }
