@@ -2,9 +2,13 @@
 //
 // The log has one bit for each page, so that of 512 MiB is 16 KiB and stays in the nearest cache.
 // A tick costs time for its writes, and none for the pages that they leave alone.
+import parallel
 import ./control
 import ./job { Job }
 import ./page_set { PageSet, bit_of, group_pages }
+
+const min_shared_writes = 4096  // Fewer aren't worth sharing among cores.
+const parts = 4
 
 // Its fields are scratch space, which is empty between calls.
 pub type DirtyLog { seen: PageSet, pages: List<u32> = [] }
@@ -16,7 +20,12 @@ pub fn DirtyLog.collect(edit self, job: Job, from: Size, to: Size, edit dirty: P
   if to <= from { return 0 }
   if not job.is_scattered() { return collect_ring(job, from, to, edit dirty) }
 
-  for number in from..to { @pages.push(u32(job.scattered_page(job.salt(number)))) }
+  if to - from >= max(job.page_count / 16, min_shared_writes) {
+    return collect_many(job, from, to, edit dirty)
+  }
+
+  @pages.grow_to(to - from, 0)
+  job.find_pages(from, edit @pages)
 
   var count = 0
   for page in @pages {
@@ -28,6 +37,29 @@ pub fn DirtyLog.collect(edit self, job: Job, from: Size, to: Size, edit dirty: P
   for page in @pages { @seen.words[page / group_pages] = 0 }
   @pages.clear()
   count
+}
+
+// Logs each part of the writes in a set of its own, on all cores.
+fn collect_many(job: Job, from: Size, to: Size, edit dirty: PageSet) -> Size {
+  logs = parallel.filled_by(parts, part => {
+    pages_written(job, from + (to - from) * part / parts, from + (to - from) * (part + 1) / parts)
+  })
+
+  var written = PageSet.empty(job.page_count)
+  for log in logs { written.add_all(log) }
+  dirty.add_all(written)
+  written.count()
+}
+
+fn pages_written(job: Job, from: Size, to: Size) -> PageSet {
+  var written = PageSet.empty(job.page_count), buffer = [u32(0); 512]
+  for first in from..to by buffer.size {
+    edit pages = buffer[..min(to - first, buffer.size)]
+    job.find_pages(first, edit pages)
+    for page in pages { written.add(page) }
+  }
+
+  written
 }
 
 // The writes to a ring cover one range of pages, which may wrap around.

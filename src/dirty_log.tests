@@ -26,3 +26,9 @@ test "each tick adds just the pages of its writes, and counts each once" (
     from += writes
   }
 }
+
+test "a tick's pages are the same when cores share its writes" {
+  job = Job { workload: each(:database, :flood), seed: 3, page_count: each(20, 30_000) }
+  var log = DirtyLog.new(job.page_count)
+  expect_exact_log(edit log, job, 77, 77 + min_shared_writes + each(-1, 0, 3))
+}

@@ -1,6 +1,7 @@
 // The guest's background job, which has all of memory but the control loop's pages.
 //
 // What a write does depends only on its number, so the writes can be looked up in any order.
+import cpu/simd512
 import ./control
 import ./memory { Slot, page_bytes, words_per_page }
 
@@ -27,11 +28,14 @@ pub type PageCount = Int where min_pages <= it <= max_pages
 pub data Job { workload: Workload = :idle, seed: u64 = 0, page_count: PageCount = min_pages }
 
 // The noise that fills a page at boot, so that no page can be told from another without copying it.
-pub inline fn Job.boot_salt(self, page: Size) -> u64 { split_mix(@seed, u64(page)) }
+pub inline fn Job.boot_salt(self, page: Size) -> u64 { mix(@seed +% random_step *% u64(page + 1)) }
 
 // The random number that a write mixes into its record.
-pub inline fn Job.salt(self, number: Size) -> u64 {
-  split_mix(@seed, u64(@page_count) +% u64(number))
+pub inline fn Job.salt(self, number: Size) -> u64 { mix(@state(number)) }
+
+// The salt of the write `first + count`.
+pub inline fn Job.salt_after(self, first: Size, count: u32) -> u64 {
+  mix(@state(first) +% random_step *% u64(count))
 }
 
 // The page that a write goes to.
@@ -64,27 +68,66 @@ pub inline fn Job.ring_pages(self) -> Size {
   if @workload == :camera { @own_pages().ceil_div(4) } else { @own_pages() }
 }
 
-// Taken as a fraction of 2^64, the salt says how far into its span of pages the record is.
-pub inline fn Job.scattered_page(self, salt: u64) -> Size {
-  control.page_count + Int(salt.mul_high(@span(salt)))
+// Taken as a fraction of 2^64, the salt says how far into its span of pages the record is. It's
+// multiplied in halves, which vectors can do.
+pub inline fn Job.scattered_page(self, salt: u64) -> u32 {
+  span = u64(@span(salt))
+  (high, low) = (u64(u32.wrap(salt >> 32)) * span, u64(u32.wrap(salt)) * span)
+  control.page_count + u32((high + (low >> 32)) >> 32)
 }
 
 pub inline fn Job.scattered_slot(self, salt: u64) -> Slot {
-  slot = Int((salt *% @span(salt)) >> 55)
-  slot - slot % @workload.record_words
+  Int((salt *% u64(@span(salt))) >> 55) & -@workload.record_words
 }
 
-inline fn Job.span(self, salt: u64) -> u64 {
-  is_hot = @workload == :database and salt % 10 != 0
-  u64(if is_hot { @own_pages().ceil_div(16) } else { @own_pages() })
+// The pages of a scattered job's writes from `first` on.
+pub simd fn Job.find_pages(self, first: Size, edit pages: [u32]) {
+  simd512.enable()
+  @specialize(job => {
+    var state = job.state(first)
+    for edit page in pages {
+      page = job.scattered_page(mix(state))
+      state +%= random_step
+    }
+  })
+}
+
+// Calls `f` with this scattered job, in code of its own in which the workload is a constant.
+pub inline fn Job.specialize<T>(self, f: fn(Job) -> T) -> T {
+  require @is_scattered()
+
+  if @workload == :flood {
+    f(Job { ..self, workload: :flood })
+  } else {
+    f(Job { ..self, workload: :database })
+  }
+}
+
+inline fn Job.span(self, salt: u64) -> u32 {
+  (all, hot) = (u32(@own_pages()), u32((@own_pages() + 15) / 16))
+  if @workload == :database and not is_multiple_of_ten(salt) { hot } else { all }
+}
+
+// Vectors can't divide. Multiplying by the inverse of 5 divides its multiples exactly, and makes
+// every other number larger than any of those quotients. The rotation does the same for 2.
+inline fn is_multiple_of_ten(n: u64) -> Bool {
+  tested claim result == (n % 10 == 0)
+
+  (n *% 0xcccc_cccc_cccc_cccd).rotate_right(1) <= u64.max_value() / 10
 }
 
 inline fn Job.own_pages(self) -> Size { @page_count - control.page_count }
 
-// The number that SplitMix64 gives after it has given `skipped` others.
-inline fn split_mix(seed: u64, skipped: u64) -> u64 {
-  var mixed = seed +% 0x9e37_79b9_7f4a_7c15 *% (skipped +% 1)
-  mixed = (mixed ^ (mixed >> 30)) *% 0xbf58_476d_1ce4_e5b9
+// The random numbers are SplitMix64's, whose state only counts, so they can be had in any order.
+// The boot takes one for each page, and then each write takes one.
+const random_step: u64 = 0x9e37_79b9_7f4a_7c15
+
+inline fn Job.state(self, number: Size) -> u64 {
+  @seed +% random_step *% (u64(@page_count) +% u64(number) +% 1)
+}
+
+inline fn mix(state: u64) -> u64 {
+  var mixed = (state ^ (state >> 30)) *% 0xbf58_476d_1ce4_e5b9
   mixed = (mixed ^ (mixed >> 27)) *% 0x94d0_49bb_1331_11eb
   mixed ^ (mixed >> 31)
 }

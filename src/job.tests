@@ -27,6 +27,12 @@ test "a scattered write goes to the word that its salt picks, in memory of any s
   salt: u64,
 ) {
   job = Job { workload: :flood, page_count }
-  word = (job.scattered_page(salt) - 4) * 512 + job.scattered_slot(salt)
+  word = (Int(job.scattered_page(salt)) - 4) * 512 + job.scattered_slot(salt)
   expect u64(word) == salt.mul_high(u64((page_count - 4) * 512))
+}
+
+test "multiples of ten are told from other numbers, large and small" (offset: u16) {
+  for n in [u64(offset), u64.max_value() - offset, u64.max_value() / 2 + offset] {
+    expect is_multiple_of_ten(n) == (n % 10 == 0)
+  }
 }

@@ -163,17 +163,25 @@ simd fn Stage.run_scattered(
 ) -> Size {
   simd512.enable()
   sorted = index.sort_region(region)
-  @each_page(region, edit kept, (page, edit pair) => {
+  var salts = List<u64>()
+  @job.specialize(job => @each_page(region, edit kept, (page, edit pair) => {
     writes = sorted.to_page(page - region * @region_pages)
+    salts.grow_to(writes.size, 0)
+    for k, write in writes { salts[k] = job.salt_after(@from, write) }
+
     var at = 0
     @write_and_copy(page, journal, edit pair, (edit original, until) => {
-      while at < writes.size and @from + writes[at] < until {
-        salt = @job.salt(@from + writes[at])
-        stir_words(edit original, @job.scattered_slot(salt), @job.workload.record_words, salt)
+      while at < writes.size and writes[at] < until - @from {
+        stir_words(
+          edit original,
+          job.scattered_slot(salts[at]),
+          job.workload.record_words,
+          salts[at],
+        )
         at += 1
       }
     })
-  })
+  }))
 }
 
 // Passes each of the job's pages in the region to `advance`, and counts those that then differ.
