@@ -19,19 +19,20 @@ import ./write_index { WriteIndex }
 pub data PagePair { original: Page, spare: Page }
 
 const blank = [u64(0); words_per_page]
+const min_stage_writes = 1 << 18  // Enough to give four cores a block of the index each.
 
 // Returns how many of the job's pages differ on the two machines, after this many writes.
 pub fn count_differing_pages(job: Job, writes: Size, journal: Journal) -> Size {
-  // An index of more writes would take more room than keeping the pages from stage to stage does.
-  fits = not job.is_scattered()
-    or writes <= min(max(job.page_count * 2048, 1 << 22), write_index.max_writes)
-  stage_writes = if fits {
-    writes
-  } else {
-    (job.page_count * 128).clamp(1 << 20, write_index.max_writes)
+  if not job.is_scattered() or writes <= stage_size(job, words_per_page) {
+    return run(job, writes, journal, writes, keeps_pages: false).differing
   }
 
-  run(job, writes, journal, stage_writes, keeps_pages: not fits).differing
+  // Indexing this many writes at once could take more room than keeping both memories whole does.
+  run(job, writes, journal, stage_size(job, words_per_page / 8), keeps_pages: true).differing
+}
+
+fn stage_size(job: Job, writes_per_page: Size) -> Size {
+  (job.page_count * writes_per_page).clamp(min_stage_writes, write_index.max_writes)
 }
 
 // The pages are listed by region, and only if they were to be kept.

@@ -41,3 +41,13 @@ test "both memories end up as the plain version's do, in one stage or several" (
   page_count = min_pages + Sim.below(sim.one_of([3, 120, 600]))
   expect_plain_bytes(Job { workload, seed, page_count }, Sim.below(12), 400)
 }
+
+test "with too many writes for one stage, a copy is exact until the next write" {
+  set_time_limit(120s)
+  job = Job { workload: :flood, seed: 2 }
+  writes = min_stage_writes + 100
+  var journal = Journal.new(job.page_count)
+  journal.add(Group { number: 0, bits: 0xffff }, writes)
+  expect count_differing_pages(job, writes, journal) == 0
+  expect count_differing_pages(job, writes + 1, journal) == 1
+}
