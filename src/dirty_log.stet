@@ -5,18 +5,21 @@
 import parallel
 import ./control
 import ./job { Job }
-import ./page_set { PageSet, bit_of, group_pages }
+import ./page_set { PageSet, group_pages }
 
 const min_shared_writes = 4096  // Fewer aren't worth sharing among cores.
 const parts = 4
 
-// Its fields are scratch space, which is empty between calls.
+// Its fields are scratch space, and `seen` is empty between calls.
 pub type DirtyLog { seen: PageSet, pages: List<u32> = [] }
 
 pub fn DirtyLog.new(page_count: Size) -> DirtyLog { DirtyLog { seen: PageSet.empty(page_count) } }
 
 // Adds the pages of the writes `from..to` to `dirty`, and returns how many different ones they are.
 pub fn DirtyLog.collect(edit self, job: Job, from: Size, to: Size, edit dirty: PageSet) -> Size {
+  claim dirty.has_grown_from(old dirty)
+  claim every number in from..to { dirty.has(job.page_of(number)) }
+
   if to <= from { return 0 }
   if not job.is_scattered() { return collect_ring(job, from, to, edit dirty) }
 
@@ -24,6 +27,7 @@ pub fn DirtyLog.collect(edit self, job: Job, from: Size, to: Size, edit dirty: P
     return collect_many(job, from, to, edit dirty)
   }
 
+  @pages.clear()
   @pages.grow_to(to - from, 0)
   job.find_pages(from, edit @pages)
 
@@ -35,28 +39,49 @@ pub fn DirtyLog.collect(edit self, job: Job, from: Size, to: Size, edit dirty: P
   }
 
   for page in @pages { @seen.words[page / group_pages] = 0 }
-  @pages.clear()
   count
 }
 
 // Logs each part of the writes in a set of its own, on all cores.
 fn collect_many(job: Job, from: Size, to: Size, edit dirty: PageSet) -> Size {
-  logs = parallel.filled_by(parts, part => {
-    pages_written(job, from + (to - from) * part / parts, from + (to - from) * (part + 1) / parts)
-  })
+  proved require job.is_scattered() and from <= to
+  claim dirty.has_grown_from(old dirty)
+  claim every number in from..to { dirty.has(job.page_of(number)) }
 
   var written = PageSet.empty(job.page_count)
-  for log in logs { written.add_all(log) }
+  for log in log_parts(job, from, to) { written.add_all(log) }
   dirty.add_all(written)
   written.count()
 }
 
+fn log_parts(job: Job, from: Size, to: Size) -> List<PageSet> {
+  proved require job.is_scattered() and from <= to
+  claim every number in from..to { result.any(log => log.has(job.page_of(number))) }
+
+  share = (to - from).ceil_div(parts)
+  parallel.filled_by(parts, part => {
+    pages_written(job, min(from + part * share, to), min(from + (part + 1) * share, to))
+  })
+}
+
 fn pages_written(job: Job, from: Size, to: Size) -> PageSet {
-  var written = PageSet.empty(job.page_count), buffer = [u32(0); 512]
-  for first in from..to by buffer.size {
+  proved require job.is_scattered()
+  claim never panics
+  claim every number in from..to { result.has(job.page_of(number)) }
+
+  var written = PageSet.empty(job.page_count), buffer = [u32(0); 512], first = from
+  while first < to {
+    invariant every number in from..first { written.has(job.page_of(number)) }
+
     edit pages = buffer[..min(to - first, buffer.size)]
     job.find_pages(first, edit pages)
-    for page in pages { written.add(page) }
+    for at, page in pages {
+      invariant every number in from..first + at { written.has(job.page_of(number)) }
+
+      written.add(page)
+    }
+
+    first += pages.size
   }
 
   written
@@ -64,6 +89,10 @@ fn pages_written(job: Job, from: Size, to: Size) -> PageSet {
 
 // The writes to a ring cover one range of pages, which may wrap around.
 fn collect_ring(job: Job, from: Size, to: Size, edit dirty: PageSet) -> Size {
+  proved require not job.is_scattered() and from < to
+  claim dirty.has_grown_from(old dirty)
+  claim every number in from..to { dirty.has(job.page_of(number)) }
+
   (ring, per_page) = (job.ring_pages(), job.records_per_page())
   first = from / per_page % ring
   count = min((to - 1) / per_page - from / per_page + 1, ring)

@@ -7,11 +7,11 @@ import ./memory { Slot, page_bytes, words_per_page }
 
 // Each write rewrites one record.
 pub table Workload | usual_rate: Rate | record_words: RecordWords {
-  idle             | 0                | 1  // Does nothing.
-  historian        | 20_000           | 64  // Appends to a ring that takes all of its memory.
-  database         | 15_000           | 8  // Updates rows, nine in ten of them in the first 1/16.
-  camera           | 60_000           | 512  // Writes whole pages to frame buffers in the first quarter.
-  flood            | 5_000_000        | 1  // Writes single words anywhere.
+  idle             | 0                | 1    // Does nothing.
+  historian        | 20_000           | 64   // Appends to a ring that takes all of its memory.
+  database         | 15_000           | 8    // Updates rows, nine in ten of them in the first 1/16.
+  camera           | 60_000           | 512  // Rewrites frame buffers in the first quarter.
+  flood            | 5_000_000        | 1    // Writes single words anywhere.
 }
 
 // Writes per second, when the job isn't throttled.
@@ -42,6 +42,7 @@ pub inline fn Job.salt_after(self, first: Size, count: u32) -> u64 {
 pub fn Job.page_of(self, number: Size) -> Size {
   // However much or little the job runs, it can't influence the control loop.
   claim control.page_count <= result < @page_count
+  claim never panics
 
   if @is_scattered() { return @scattered_page(@salt(number)) }
   control.page_count + number / @records_per_page() % @ring_pages()
@@ -50,12 +51,6 @@ pub fn Job.page_of(self, number: Size) -> Size {
 // Whether none of the writes `from..to` goes to the page.
 pub spec fn Job.leaves_alone(self, page: Size, from: Size, to: Size) -> Bool {
   every number in from..to { @page_of(number) != page }
-}
-
-// Where in its page a write's record starts.
-pub fn Job.slot_of(self, number: Size) -> Slot {
-  if @is_scattered() { return @scattered_slot(@salt(number)) }
-  number % @records_per_page() * @workload.record_words
 }
 
 // Whether each write's salt picks its record. If not, the writes go round and round a ring.
@@ -82,11 +77,18 @@ pub inline fn Job.scattered_slot(self, salt: u64) -> Slot {
 
 // The pages of a scattered job's writes from `first` on.
 pub simd fn Job.find_pages(self, first: Size, edit pages: [u32]) {
+  require @is_scattered(), first + pages.size <= 1 << 56
+  claim never panics
+  claim every at, page in pages { page == @page_of(first + at) }
+
   simd512.enable()
   @specialize(job => {
     var state = job.state(first)
-    for edit page in pages {
-      page = job.scattered_page(mix(state))
+    for at in 0..pages.size {
+      invariant state == job.state(first + at)
+      invariant every done in 0..at { pages[done] == @page_of(first + done) }
+
+      pages[at] = job.scattered_page(mix(state))
       state +%= random_step
     }
   })
@@ -111,7 +113,7 @@ inline fn Job.span(self, salt: u64) -> u32 {
 // Vectors can't divide. Multiplying by the inverse of 5 divides its multiples exactly, and makes
 // every other number larger than any of those quotients. The rotation does the same for 2.
 inline fn is_multiple_of_ten(n: u64) -> Bool {
-  tested claim result == (n % 10 == 0)
+  claim result == (n % 10 == 0)
 
   (n *% 0xcccc_cccc_cccc_cccd).rotate_right(1) <= u64.max_value() / 10
 }

@@ -1,5 +1,5 @@
 // Says which pages have been copied to the spare, and between which two of the job's writes.
-import ./page_set { Group, bit_of, group_pages }
+import ./page_set { Group, group_pages, has_page }
 
 // Some pages of one group, copied when the background job had made `writes_done` writes.
 pub data Delivery { bits: u64, writes_done: Size }
@@ -18,10 +18,14 @@ pub spec fn Journal.last_copy(self, page: Size) -> Size? {
 
 spec fn last_with(deliveries: [Delivery], page: Size) -> Size? {
   last = try deliveries.last()
-  if (last.bits & bit_of(page)) != 0 { return last.writes_done }
+  if has_page(last.bits, page) { return last.writes_done }
   last_with(deliveries[..deliveries.size - 1], page)
 }
 
 pub fn Journal.add(edit self, group: Group, writes_done: Size) {
+  claim every page: Size {
+    @last_copy(page) == if group.has(page) { some(writes_done) } else { (old self).last_copy(page) }
+  }
+
   @by_group[group.number].push(Delivery { bits: group.bits, writes_done })
 }

@@ -24,8 +24,6 @@ pub spec fn Memory.has_logged_changes_since(self, earlier: Memory) -> Bool {
 
 pub inline fn Memory.load(self, page: Size, slot: Slot) -> u64 { @pages[page][slot] }
 
-pub inline fn Memory.prefetch(self, page: Size, slot: Slot) { @pages[page].prefetch(slot) }
-
 pub inline fn Memory.store(edit self, page: Size, slot: Slot, value: u64) {
   claim @has_logged_changes_since(old self)
 
@@ -63,12 +61,13 @@ pub fn Memory.forget_written(edit self) { @written.clear() }
 // Moves the logged pages into `dirty`, and returns how many the log had.
 pub fn Memory.collect_written(edit self, edit dirty: PageSet) -> Size {
   claim @pages == old @pages
-  tested claim every page in 0..@pages.size {
+  claim dirty.words.size == (old dirty).words.size
+  claim every page: Size {
     dirty.has(page) == ((old dirty).has(page) or (old @written).has(page))
   }
 
   var count = 0
-  for page in @written.iter() {
+  for page in @written.list() {
     dirty.add(page)
     count += 1
   }

@@ -7,7 +7,7 @@ import ./control
 import ./dirty_log { DirtyLog }
 import ./guest { Throttle }
 import ./link { Link }
-import ./page_set { Group, PageSet }
+import ./page_set { Group, PageSet, group_pages }
 import ./plant { Plant }
 import ./policy { Decision, Policy }
 import ./sweep { Sweep }
@@ -43,7 +43,7 @@ pub fn migrate(
 ) -> Outcome {
   require plant.selector == :original, plant.paused_for == 0s
   claim terminates
-  tested claim if result is :handed_over(_) { plant.has_exact_copy() }
+  claim if result is :handed_over(_) { plant.has_exact_copy() }
   claim (plant.selector == :spare) == (result is :handed_over(_))
   claim if result is :handed_over(pause) | :link_failed_in_pause(pause) {
     pause.length == plant.paused_for and pause.length < plant.tick
@@ -108,6 +108,7 @@ fn pause_length(link: Link, pages: Size) -> Duration { switch_time + link.round_
 spec fn is_up_to_date(plant: Plant, dirty: PageSet) -> Bool {
   plant.selector == :original
     and plant.paused_for == 0s
+    and plant.original.writes_collected == plant.original.registers.writes_done
     and every page in 0..plant.page_count() { dirty.has(page) or plant.is_current(page) }
 }
 
@@ -118,7 +119,7 @@ fn Transfer.copy_round(edit self, edit plant: Plant, throttle: Throttle) -> (Siz
   proved require is_up_to_date(plant, @sweep.dirty)
   proved require @link.round_trip(1) <= plant.tick
   claim terminates
-  tested claim if result is not none {
+  claim if result is not none {
     is_up_to_date(plant, @sweep.dirty)
   } else {
     @link.cut_at is not none
@@ -131,7 +132,7 @@ fn Transfer.copy_round(edit self, edit plant: Plant, throttle: Throttle) -> (Siz
   loop {
     invariant is_up_to_date(plant, @sweep.dirty) and plant.tick == old plant.tick
 
-    decreases plant.page_count() - @sweep.cursor
+    decreases @sweep.dirty.words.size * group_pages - @sweep.cursor
 
     batch = @sweep.take_batch(batch_limit)
     if @link.fate(@now, batch.size) is not :acknowledged { return none }
@@ -152,7 +153,7 @@ fn Transfer.finish(self, edit plant: Plant, left: Size) -> Outcome {
   proved require is_up_to_date(plant, @sweep.dirty)
   proved require left == @sweep.dirty.count()
   proved require pause_length(@link, left) < plant.tick
-  tested claim if result is :handed_over(_) { plant.has_exact_copy() }
+  claim if result is :handed_over(_) { plant.has_exact_copy() }
   claim (plant.selector == :spare) == (result is :handed_over(_))
   claim if result is :handed_over(pause) | :link_failed_in_pause(pause) {
     pause.length == plant.paused_for
@@ -182,7 +183,7 @@ fn Transfer.finish(self, edit plant: Plant, left: Size) -> Outcome {
 
 fn copy_pages(edit plant: Plant, groups: [Group]) {
   proved require plant.selector == :original
-  tested claim every page in 0..plant.page_count() {
+  claim every page in 0..plant.page_count() {
     plant.is_current(page) == ((old plant).is_current(page) or groups.any(group => group.has(page)))
   }
 

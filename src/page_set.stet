@@ -6,10 +6,13 @@ pub const group_pages = 64
 pub data Group { number: Size, bits: u64 }
 
 pub inline fn Group.has(self, page: Size) -> Bool {
-  page / group_pages == @number and (@bits & bit_of(page)) != 0
+  page / group_pages == @number and has_page(@bits, page)
 }
 
-pub inline fn bit_of(page: Size) -> u64 { u64(1) << (page % group_pages) }
+// Whether the bits of the page's own group have it.
+pub inline fn has_page(bits: u64, page: Size) -> Bool { ((bits >> (page % group_pages)) & 1) == 1 }
+
+pub spec fn pages_in_all(groups: [Group]) -> Int { groups.sum(group => group.bits.count_ones()) }
 
 pub data PageSet { words: List<u64> }
 
@@ -19,23 +22,64 @@ pub fn PageSet.empty(page_count: Size) -> PageSet {
 }
 
 pub inline fn PageSet.has(self, page: Size) -> Bool {
-  page / group_pages < @words.size and (@words[page / group_pages] & bit_of(page)) != 0
+  page / group_pages < @words.size and has_page(@words[page / group_pages], page)
 }
 
-pub inline fn PageSet.add(edit self, page: Size) { @words[page / group_pages] |= bit_of(page) }
+// Whether it has all that `earlier` had, and the same room.
+pub spec fn PageSet.has_grown_from(self, earlier: PageSet) -> Bool {
+  @words.size == earlier.words.size and every page: Size {
+    if earlier.has(page) { @has(page) }
+  }
+}
+
+pub inline fn PageSet.add(edit self, page: Size) {
+  claim @words.size == (old @words).size
+  claim every other: Size { @has(other) == ((old self).has(other) or other == page) }
+
+  @words[page / group_pages] |= u64(1) << (page % group_pages)
+}
 
 pub fn PageSet.add_range(edit self, from: Size, to: Size) {
-  var page = from
-  while page < to {
-    number = page / group_pages
-    end = min(to, (number + 1) * group_pages)
-    @words[number] |= (u64.max_value() >> (group_pages - (end - page))) <<% (page % group_pages)
-    page = end
+  claim @words.size == (old @words).size
+  claim every page: Size { @has(page) == ((old self).has(page) or from <= page < to) }
+
+  var at = from
+  while at < to {
+    invariant from <= at <= max(from, to)
+    invariant every page: Size { @has(page) == ((old self).has(page) or from <= page < at) }
+
+    number = at / group_pages
+    end = min(to - number * group_pages, group_pages)
+    @add_group(Group { number, bits: bits_between(at % group_pages, end) })
+    at = number * group_pages + end
   }
+}
+
+inline fn bits_between(from: Size, to: Size) -> u64 {
+  require from < to <= group_pages
+  claim every k in 0..64 { has_bit(result, k) == (from <= k < to) }
+
+  (u64.max_value() <<% from) & (u64.max_value() >> (group_pages - to))
+}
+
+inline fn PageSet.add_group(edit self, group: Group) {
+  claim @words.size == (old @words).size
+  claim every page: Size { @has(page) == ((old self).has(page) or group.has(page)) }
+
+  @words[group.number] |= group.bits
+}
+
+pub inline fn PageSet.remove_group(edit self, group: Group) {
+  claim @words.size == (old @words).size
+  claim every page: Size { @has(page) == ((old self).has(page) and not group.has(page)) }
+
+  @words[group.number] &= ~group.bits
 }
 
 pub simd fn PageSet.add_all(edit self, other: PageSet) {
   require other.words.size == @words.size
+  claim @words.size == (old @words).size
+  claim every page: Size { @has(page) == ((old self).has(page) or other.has(page)) }
 
   for number, bits in other.words { @words[number] |= bits }
 }
@@ -44,20 +88,34 @@ pub simd fn PageSet.count(self) -> Size { @words.sum(bits => bits.count_ones()) 
 
 // The set's pages from `page` on, in the first group that has any.
 pub fn PageSet.first_group_from(self, page: Size) -> Group? {
-  var wanted = u64.max_value() <<% (page % group_pages)
-  for number in page / group_pages..@words.size {
+  claim if result is some(group) {
+    group.bits != 0
+      and page / group_pages <= group.number < @words.size
+      and (group.number > page / group_pages or group.bits.trailing_zeros() >= page % group_pages)
+  }
+
+  first = page / group_pages
+  for number in first..@words.size {
+    wanted = if number == first {
+      u64.max_value() <<% (page % group_pages)
+    } else {
+      u64.max_value()
+    }
+
     bits = @words[number] & wanted
     if bits != 0 { return Group { number, bits } }
-    wanted = u64.max_value()
   }
 
   none
 }
 
-pub fn PageSet.remove_group(edit self, group: Group) { @words[group.number] &= ~group.bits }
-
 // The groups that have any of the set's pages.
 pub fn PageSet.groups(self) -> List<Group> {
+  claim pages_in_all(result) == @count()
+  claim every page: Size {
+    if @has(page) { result.any(group => group.has(page)) }
+  }
+
   var groups = List<Group>()
   for number, bits in @words {
     if bits != 0 { groups.push(Group { number, bits }) }

@@ -51,7 +51,7 @@ pub fn Plant.advance(edit self, throttle: Throttle) {
   claim if @selector == :original { identical(@spare, old @spare) }
   claim if @selector == :spare { identical(@original, old @original) }
 
-  tested claim @original.memory.has_logged_changes_since(old @original.memory)
+  claim @original.memory.has_logged_changes_since(old @original.memory)
   claim @paused_for == 0s and @tick == old @tick
 
   edit guest = if @selector == :original { @original } else { @spare }

@@ -12,7 +12,7 @@ import ./control
 import ./job { Job }
 import ./journal { Delivery, Journal }
 import ./memory { Page, stir_words, stirred, words_per_page }
-import ./page_set { bit_of, group_pages }
+import ./page_set { group_pages, has_page }
 import ./write_index { WriteIndex }
 
 // One page, on both machines.
@@ -225,7 +225,7 @@ inline fn Stage.write_and_copy(
 ) {
   var has_spare = @from > 0
   for delivery in journal.by_group[page / group_pages] {
-    if (delivery.bits & bit_of(page)) != 0 and @from <= delivery.writes_done <= @to {
+    if has_page(delivery.bits, page) and @from <= delivery.writes_done <= @to {
       write_until(edit pair.original, delivery.writes_done)
       copy_page(pair.original, edit pair.spare)
       has_spare = true

@@ -2,12 +2,12 @@
 //
 // A round is one pass of the cursor. A page that's written while it's still ahead of the cursor is
 // sent only once, and a hot page can't be sent twice before a cold one has had its turn.
-import ./page_set { Group, PageSet, group_pages }
+import ./page_set { Group, PageSet, group_pages, pages_in_all }
 
 pub data Sweep { dirty: PageSet, cursor: Size = 0 }
 
 pub fn Sweep.over_all(page_count: Size) -> Sweep {
-  tested claim every page in 0..page_count { result.dirty.has(page) }
+  claim every page in 0..page_count { result.dirty.has(page) }
 
   var dirty = PageSet.empty(page_count)
   dirty.add_range(0, page_count)
@@ -20,12 +20,13 @@ pub data Batch { groups: List<Group> = [], size: Size = 0, ends_round: Bool = fa
 // Takes the next dirty pages. At the end of a pass it fills up from the start of the next one,
 // since a link that idled for part of each round would stall rounds that could have shrunk.
 pub fn Sweep.take_batch(edit self, limit: Size) -> Batch {
-  tested claim result.size <= limit
-  tested claim if limit > 0 and not result.ends_round {
-    @cursor > old @cursor and result.groups.any(group => group.has(@cursor - 1))
+  claim result.size <= limit and result.size == pages_in_all(result.groups)
+  claim @dirty.words.size == (old @dirty).words.size
+  claim if limit > 0 and not result.ends_round {
+    old @cursor < @cursor <= @dirty.words.size * group_pages
   }
 
-  tested claim every page in 0..@dirty.words.size * group_pages {
+  claim every page: Size {
     if (old @dirty).has(page) {
       @dirty.has(page) or result.groups.any(group => group.has(page))
     }
@@ -43,8 +44,28 @@ pub fn Sweep.take_batch(edit self, limit: Size) -> Batch {
 }
 
 fn Sweep.take_ahead(edit self, limit: Size, edit batch: Batch) {
+  claim terminates
+  claim @dirty.words.size == (old @dirty).words.size and batch.ends_round == old batch.ends_round
+  claim batch.size <= max(limit, old batch.size)
+  claim batch.size - pages_in_all(batch.groups) == old batch.size - pages_in_all(old batch.groups)
+  claim @cursor == old @cursor or old @cursor < @cursor <= @dirty.words.size * group_pages
+  claim if @cursor == old @cursor and old batch.size < limit {
+    @dirty.first_group_from(@cursor) is none
+  }
+
+  claim every page: Size {
+    if (old @dirty).has(page) or (old batch).groups.any(group => group.has(page)) {
+      @dirty.has(page) or batch.groups.any(group => group.has(page))
+    }
+  }
+
   while batch.size < limit and @dirty.first_group_from(@cursor) is some(ahead) {
+    invariant @dirty.words.size == (old @dirty).words.size
+    invariant (identical(self, old self) and batch.size == old batch.size)
+      or old @cursor < @cursor <= @dirty.words.size * group_pages
+
     group = Group { ..ahead, bits: lowest_bits(ahead.bits, limit - batch.size) }
+    prove ahead.bits.trailing_zeros() < group.bits.bit_width() <= 64
     @dirty.remove_group(group)
     batch.groups.push(group)
     batch.size += group.bits.count_ones()
@@ -54,9 +75,17 @@ fn Sweep.take_ahead(edit self, limit: Size, edit batch: Batch) {
 
 // Keeps at most `count` of the bits that are set.
 fn lowest_bits(bits: u64, count: Size) -> u64 {
+  claim if bits != 0 and count > 0 { bits.trailing_zeros() < result.bit_width() }
+  claim (result & ~bits) == 0 and result.count_ones() == min(bits.count_ones(), count)
+
   if bits.count_ones() <= count { return bits }
 
   var rest = bits
-  for _ in 0..count { rest &= rest -% 1 }
+  for cleared in 0..count {
+    invariant (rest & ~bits) == 0 and rest.count_ones() == bits.count_ones() - cleared
+
+    rest &= rest -% 1
+  }
+
   bits & ~rest
 }
