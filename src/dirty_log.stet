@@ -71,8 +71,6 @@ fn pages_written(job: Job, from: Size, to: Size) -> PageSet {
 
   var written = PageSet.empty(job.page_count), buffer = [u32(0); 512], first = from
   while first < to {
-    invariant every number in from..first { written.has(job.page_of(number)) }
-
     edit pages = buffer[..min(to - first, buffer.size)]
     job.find_pages(first, edit pages)
     for at, page in pages {

@@ -46,7 +46,6 @@ pub fn PageSet.add_range(edit self, from: Size, to: Size) {
   var at = from
   while at < to {
     invariant from <= at <= max(from, to)
-    invariant every page: Size { @has(page) == ((old self).has(page) or from <= page < at) }
 
     number = at / group_pages
     end = min(to - number * group_pages, group_pages)

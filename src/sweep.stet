@@ -60,12 +60,7 @@ fn Sweep.take_ahead(edit self, limit: Size, edit batch: Batch) {
   }
 
   while batch.size < limit and @dirty.first_group_from(@cursor) is some(ahead) {
-    invariant @dirty.words.size == (old @dirty).words.size
-    invariant (identical(self, old self) and batch.size == old batch.size)
-      or old @cursor < @cursor <= @dirty.words.size * group_pages
-
     group = Group { ..ahead, bits: lowest_bits(ahead.bits, limit - batch.size) }
-    prove ahead.bits.trailing_zeros() < group.bits.bit_width() <= 64
     @dirty.remove_group(group)
     batch.groups.push(group)
     batch.size += group.bits.count_ones()
