@@ -5,7 +5,6 @@
 // it's booted, written, copied, written again and so on, and at last compared with the spare's. The
 // bytes come out as they would in order of time, but they never leave a core's nearest cache, all
 // cores can work at once, and a page needn't be kept once it has been compared.
-import arrays
 import parallel
 import cpu/simd512
 import ./control
@@ -120,7 +119,8 @@ inline fn Stage.run_historian(
     @write_and_copy(page, journal, edit pair, (edit original, until) => {
       while arrival < until {
         end = min(until - arrival, 8)
-        salts = arrays.map([0, 1, 2, 3, 4, 5, 6, 7], k => @job.salt(arrival + k))
+        var salts = [u64(0); 8]
+        for k in 0..8 { salts[k] = @job.salt_after(arrival, u32(k)) }
         for k in record..end { stir_eighth(edit original, k, [salts[k]]) }
         if end < 8 {
           record = end
