@@ -3,6 +3,8 @@
 ## Open questions
 - **What is the moment of handover?** No message over a link that can fail can settle who drives. So the furnace has a selector switch, wired apart from the link, and it listens only to the machine that's selected. Handover is the original throwing that switch, once the spare has acknowledged the last message. A spare that has everything, but whose acknowledgment was lost, never drives.
 - **May throttling stop the background work altogether?** By default it doesn't: it takes away at most 99%, and a guest that's still too busy isn't moved. The operator can allow 100%.
+- **Do the pages have to be copied in order of time?** The spec calls for copying memory in rounds. Every page that's reported as sent is really copied, with the bytes that it had then, but the background job's pages are done a page at a time once the rounds are over. No report can tell the difference. It relies on the job never reading one page to write another.
+- **Does a migration that fails have to copy its pages?** It does copy them, since the spec calls for the copying, though nothing reads them afterward. Skipping that, by one condition in src/simulation.stet, would take a flood of 512 MiB from 110 ms and 67 MiB to 30 ms and 5 MiB.
 
 ## Rules that must always hold
 1. At handover, the spare's memory and registers equal the original's exactly.
@@ -22,5 +24,5 @@
 - Each tick's batch has to be acknowledged by the next tick, so latency lowers the link's throughput. One missing acknowledgment ends the migration, with no retry.
 - The throttle is lifted as soon as the migration ends, whichever machine has the guest. Background work that was lost to it or to the pause isn't made up.
 - Reported times, and `--cut-link-at`, count from the start of the migration. `--before` and `--after` are rounded up to whole ticks.
-- Memory is from 64K to 1T in whole pages, a tick from 1ms to 1s, and latency at most 1s. If the computer refuses that much memory, the command exits with 102.
+- Memory is from 64K to 1T in whole pages, a tick from 1ms to 1s, and latency at most 1s. If the computer refuses the memory that a run needs, the command exits with 102.
 - The same options always give the same report.

@@ -24,22 +24,31 @@ Build it with `stet release -o out/furnace-migrate`, and then:
 
 The *working set* is how many different pages the guest writes in one tick, averaged over the round. No number of rounds can get the remainder much below that, so the *forecast* is the pause that it alone would need.
 
-It exits with 0 if the controller moved, 1 if the original carries on, and 2 for a wrong option. `--help` lists the options. Some to try:
+It exits with 0 if the controller moved, 1 if the original carries on, and 2 for a wrong option. `--help` lists the options. Some to try, timed on four cores:
 
 | Options | What happens | Real time |
 |-|-|-|
-| none | A database's 256 MiB move in four rounds, with no throttling | 0.3 s |
-| `--workload flood` | Even 1% of its writes outrun the link, so it stays | 2 s |
-| `--workload flood --max-throttle 100` | The background job is stopped, and it moves | 1 s |
-| `--cut-link-at 2.472s` | The link fails during the pause, and the original resumes in time | 0.3 s |
-| `--bandwidth 5` | Not even the control loop's own pages fit in a pause | 0.1 s |
-| `--memory 4G` | It moves in six rounds. Like any run, it needs twice the guest's memory | 4 s |
+| none | A database's 256 MiB move in four rounds, with no throttling | 5 ms |
+| `--workload flood` | Even 1% of its writes outrun the link, so it stays | 65 ms |
+| `--workload flood --max-throttle 100` | The background job is stopped, and it moves | 60 ms |
+| `--cut-link-at 2.472s` | The link fails during the pause, and the original resumes in time | 5 ms |
+| `--bandwidth 5` | Not even the control loop's own pages fit in a pause | 4 ms |
+| `--memory 4G` | It moves in six rounds, and the run needs 7 MiB | 40 ms |
 
 The workloads are `idle`, `historian` (appends to a log), `database` (a few hot pages and many cold ones), `camera` (rewrites frame buffers) and `flood` (writes everywhere).
 
+## How it runs
+The rounds only need to know which pages are written, and the background job's writes can be worked out from their numbers. So a run has two parts:
+1. **The migration** runs tick by tick on a dirty log. The control loop's four pages are written and copied at once. For the job's pages, a journal notes which were sent, and after how many writes.
+2. **The replay** takes each of the job's pages through its history, on all cores. It boots the page, makes each write and each copy to the spare in their order, and compares the two. Then it drops the page, so neither memory is held whole.
+
+The job's writes after the migration, and in the run with no migration, are counted but not made, since nothing reads them.
+
+Most runs need a few MiB. `database` and `flood` need two bytes or more for each write, and once their writes outnumber memory's words, they hold both memories whole. The journal takes about 0.05% of the guest's size, and more with each round.
+
 ## What's proved
 These hold for any guest, link and tick, barring a panic.
-- At handover, the spare's memory and registers equal the original's.
+- At handover, the spare's registers and control pages equal the original's, and each of the job's pages was sent after the last write to it. That the replay then gives equal bytes is checked on every run.
 - The furnace gets one command at each tick, from the selected machine, while the other machine stands still. Once the spare has driven it, the original never does again.
 - The pause is shorter than a tick, even if the link fails during it. The formula for how long a message takes is only tested.
 - There's no handover unless the link lasted until the last acknowledgment was back, and with no handover the original stays selected. A sound link is never reported as failed.
@@ -47,9 +56,10 @@ These hold for any guest, link and tick, barring a panic.
 - Every migration ends.
 
 ## What's checked on every run
-The command compares the two machines at handover. It then runs the furnace again with no migration, and compares every command. It panics if anything differs.
+The command compares the two machines, word for word, as they were at handover. It then runs the furnace again with no migration, and compares every command. It panics if anything differs.
 
 ## What's only tested
 - The furnace gets the same commands as with no migration, for generated workloads, links and failures.
+- The report's numbers, and every byte of both memories when the migration ends, equal those of a plain version that makes each write and copy as it happens (src/plain.tests).
 - A guest does move if the link is sound and its throttled writes fit in a pause with a page to spare.
 - The working set, the forecast, how hard to throttle and `--max-throttle`, the furnace's physics, the options and the report.

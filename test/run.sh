@@ -1,8 +1,8 @@
 #!/bin/sh
-# Runs the built program, $PROGRAM, on its default guest of 256 MiB. It runs in an empty folder.
+# Runs the built program, $PROGRAM, on guests of real sizes. It runs in an empty folder.
 set -eu
 
-# Takes the exit code and a text to expect, and then the program's arguments. A run takes about a
+# Takes the exit code and a text to expect, and then the program's arguments. A run takes under a
 # second, so the time limit only catches dirty tracking that has become far too slow.
 expect() {
   expected_code=$1
@@ -26,3 +26,14 @@ expect 0 'for the last 2 pages' --workload flood --max-throttle 100
 expect 1 'the link failed in round 1' --cut-link-at 1s
 expect 1 'the link failed in the pause' --cut-link-at 2.472s
 expect 0 'usage' --help
+
+# These use all cores and real vectors, which the other tests don't. The answers are those of the
+# program before it was tuned.
+expect 0 'Moved at 288.77s, in a pause of 9.499ms' --memory 512M --workload historian --bandwidth 100
+expect 0 'made 1,151,635 of its usual 1,220,100' --memory 512M --workload database --bandwidth 100
+expect 0 'made 3,527,801 of its usual 4,414,800' --memory 512M --workload camera --bandwidth 100
+expect 1 'the 53,177 pages left' --memory 512M --workload flood
+expect 0 'equaled the original' --memory 4G
+
+# These writes are too many to replay in one stage.
+expect 0 'equaled the original' --memory 8M --workload flood --max-throttle 100
