@@ -3,7 +3,7 @@
 // What a write does depends only on its number, so the writes can be looked up in any order.
 import cpu/simd512
 import ./control
-import ./memory { Slot, page_bytes, words_per_page }
+import ./memory { Page, Slot, page_bytes, stirred, words_per_page }
 
 // Each write rewrites one record.
 pub table Workload | usual_rate: Rate | record_words: RecordWords {
@@ -35,6 +35,8 @@ pub inline fn Job.salt(self, number: Size) -> u64 { mix(@state(number)) }
 
 // The salt of the write `first + count`.
 pub inline fn Job.salt_after(self, first: Size, count: u32) -> u64 {
+  claim if first + count <= 1 << 56 { result == @salt(first + count) }
+
   mix(@state(first) +% random_step *% u64(count))
 }
 
@@ -48,9 +50,39 @@ pub fn Job.page_of(self, number: Size) -> Size {
   control.page_count + number / @records_per_page() % @ring_pages()
 }
 
+// Where in its page a write's record starts.
+pub fn Job.slot_of(self, number: Size) -> Slot {
+  claim never panics
+
+  if @is_scattered() { return @scattered_slot(@salt(number)) }
+  number % @records_per_page() * @workload.record_words
+}
+
+// What a word holds once the job has made its first `writes` writes, one by one and in order. The
+// replay is proved against this.
+pub spec fn Job.word_after(self, writes: Size, page: Size, slot: Slot) -> u64 {
+  if writes == 0 { return stirred(0, @boot_salt(page), u64(slot)) }
+
+  last = writes - 1
+  before = @word_after(last, page, slot)
+  is_written = @page_of(last) == page and 0 <= slot - @slot_of(last) < @workload.record_words
+  if is_written { stirred(before, @salt(last), u64(slot)) } else { before }
+}
+
+pub spec fn Job.is_page_after(self, writes: Size, page: Size, words: Page) -> Bool {
+  every slot in 0..words_per_page { words[slot] == @word_after(writes, page, slot) }
+}
+
 // Whether none of the writes `from..to` goes to the page.
 pub spec fn Job.leaves_alone(self, page: Size, from: Size, to: Size) -> Bool {
   every number in from..to { @page_of(number) != page }
+}
+
+pub proof fn other_writes_change_nothing(job: Job, page: Size, from: Size, to: Size) {
+  require from <= to, job.leaves_alone(page, from, to)
+  claim every slot in 0..words_per_page {
+    job.word_after(to, page, slot) == job.word_after(from, page, slot)
+  }
 }
 
 // Whether each write's salt picks its record. If not, the writes go round and round a ring.

@@ -1,12 +1,6 @@
 import ./memory { Memory }
 import ./plain
 
-// Where in its page a write's record starts.
-fn Job.slot_of(self, number: Size) -> Slot {
-  if @is_scattered() { return @scattered_slot(@salt(number)) }
-  number % @records_per_page() * @workload.record_words
-}
-
 type FewPages = Int where min_pages <= it <= 80
 
 test "writes that are looked up by number leave memory as the plain version's do" (

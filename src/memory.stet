@@ -40,6 +40,11 @@ pub inline fn stirred(word: u64, salt: u64, slot: u64) -> u64 {
 // Rewrites a run of words in one page.
 pub inline fn stir_words(edit words: Page, first: Slot, count: Size, salt: u64) {
   require first + count <= words_per_page
+  claim every slot in 0..words_per_page {
+    before = (old words)[slot]
+    words[slot]
+      == if first <= slot < first + count { stirred(before, salt, u64(slot)) } else { before }
+  }
 
   for slot in first..first + count { words[slot] = stirred(words[slot], salt, u64(slot)) }
 }

@@ -10,7 +10,7 @@ import cpu/simd512
 import ./control
 import ./job { Job }
 import ./journal { Delivery, Journal }
-import ./memory { Page, stir_words, stirred, words_per_page }
+import ./memory { Page, Slot, stir_words, stirred, words_per_page }
 import ./page_set { group_pages, has_page }
 import ./write_index { WriteIndex }
 
@@ -133,25 +133,72 @@ inline fn Stage.run_historian(
   })
 }
 
+spec fn stirred_by_all(word: u64, salts: [u64], slot: Slot) -> u64 {
+  last = salts.last() else return word
+  stirred(stirred_by_all(word, salts[..salts.size - 1], slot), last, u64(slot))
+}
+
 // Takes an eighth of a page through all the salts, while it stays in eight vector registers.
 inline fn stir_eighth(edit words: Page, eighth: Size, salts: [u64]) {
   require eighth < 8
-
-  first = eighth * 64
-  var rows = [[u64(0); 8]; 8]
-  for i in 0..8 {
-    for k in 0..8 { rows[i][k] = words[first + i * 8 + k] }
+  claim every slot in 0..words_per_page {
+    before = (old words)[slot]
+    words[slot] == if slot / 64 == eighth { stirred_by_all(before, salts, slot) } else { before }
   }
 
-  for salt in salts {
-    shifted = salt +% u64(first)
-    for i in 0..8 {
-      for k in 0..8 { rows[i][k] = stirred(rows[i][k], shifted, u64(i * 8 + k)) }
+  first = eighth * 64
+  var rows = load_eighth(words, eighth)
+  for at, salt in salts {
+    invariant every i in 0..8 {
+      every k in 0..8 {
+        rows[i][k] == stirred_by_all(words[first + i * 8 + k], salts[..at], first + i * 8 + k)
+      }
+    }
+
+    stir_rows(edit rows, first, salt)
+  }
+
+  store_eighth(edit words, eighth, rows)
+}
+
+type Rows = [[u64; 8]; 8]
+
+inline fn load_eighth(words: Page, eighth: Size) -> Rows {
+  require eighth < 8
+  claim every i in 0..8 {
+    every k in 0..8 { result[i][k] == words[eighth * 64 + i * 8 + k] }
+  }
+
+  var rows = [[u64(0); 8]; 8]
+  for i in 0..8 {
+    for k in 0..8 { rows[i][k] = words[eighth * 64 + i * 8 + k] }
+  }
+
+  rows
+}
+
+inline fn stir_rows(edit rows: Rows, first: Slot, salt: u64) {
+  claim every i in 0..8 {
+    every k in 0..8 {
+      rows[i][k] == stirred((old rows)[i][k], salt, u64(first + i * 8 + k))
     }
   }
 
+  shifted = salt +% u64(first)
   for i in 0..8 {
-    for k in 0..8 { words[first + i * 8 + k] = rows[i][k] }
+    for k in 0..8 { rows[i][k] = stirred(rows[i][k], shifted, u64(i * 8 + k)) }
+  }
+}
+
+inline fn store_eighth(edit words: Page, eighth: Size, rows: Rows) {
+  require eighth < 8
+  claim every slot in 0..words_per_page {
+    words[slot]
+      == if slot / 64 == eighth { rows[slot / 8 % 8][slot % 8] } else { (old words)[slot] }
+  }
+
+  for i in 0..8 {
+    for k in 0..8 { words[eighth * 64 + i * 8 + k] = rows[i][k] }
   }
 }
 
@@ -240,14 +287,7 @@ inline fn Stage.write_and_copy(
 
 // An assignment would call a routine whose vectors are half as wide.
 inline fn copy_page(from: Page, edit to: Page) {
-  for eighth in 0..8 {
-    var rows = [[u64(0); 8]; 8]
-    for i in 0..8 {
-      for k in 0..8 { rows[i][k] = from[eighth * 64 + i * 8 + k] }
-    }
+  claim to == from
 
-    for i in 0..8 {
-      for k in 0..8 { to[eighth * 64 + i * 8 + k] = rows[i][k] }
-    }
-  }
+  for eighth in 0..8 { store_eighth(edit to, eighth, load_eighth(from, eighth)) }
 }
