@@ -22,6 +22,8 @@ type RecordWords = Int where 1 <= it <= words_per_page
 pub const min_pages = 16  // The control loop's pages, and enough for each workload's regions.
 pub const max_pages = (1 << 40) / page_bytes
 
+pub const max_number = 1 << 56  // The number of a write is a Size.
+
 pub type PageCount = Int where min_pages <= it <= max_pages
 
 // `page_count` is the size of the whole guest.
@@ -35,7 +37,7 @@ pub inline fn Job.salt(self, number: Size) -> u64 { mix(@state(number)) }
 
 // The salt of the write `first + count`.
 pub inline fn Job.salt_after(self, first: Size, count: u32) -> u64 {
-  claim if first + count <= 1 << 56 { result == @salt(first + count) }
+  claim if first + count <= max_number { result == @salt(first + count) }
 
   mix(@state(first) +% random_step *% u64(count))
 }
@@ -109,7 +111,7 @@ pub inline fn Job.scattered_slot(self, salt: u64) -> Slot {
 
 // The pages of a scattered job's writes from `first` on.
 pub simd fn Job.find_pages(self, first: Size, edit pages: [u32]) {
-  require @is_scattered(), first + pages.size <= 1 << 56
+  require @is_scattered(), first + pages.size <= max_number
   claim never panics
   claim every at, page in pages { page == @page_of(first + at) }
 

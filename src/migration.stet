@@ -8,7 +8,7 @@ import ./dirty_log { DirtyLog }
 import ./guest { Throttle }
 import ./link { Link }
 import ./page_set { Group, PageSet, group_pages }
-import ./plant { Plant }
+import ./plant { Plant, current_pages_make_an_exact_copy }
 import ./policy { Decision, Policy }
 import ./sweep { Sweep }
 
@@ -177,6 +177,7 @@ fn Transfer.finish(self, edit plant: Plant, left: Size) -> Outcome {
   }
 
   if fate is not :acknowledged { return :link_failed_in_pause(pause) }
+  proof current_pages_make_an_exact_copy(plant)
   plant.hand_over()
   :handed_over(pause)
 }

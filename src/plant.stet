@@ -6,7 +6,8 @@ import ./control
 import ./dirty_log { DirtyLog }
 import ./furnace { Command, Furnace, Tick }
 import ./guest { Guest, Throttle }
-import ./journal { Journal }
+import ./job { other_writes_change_nothing }
+import ./journal { Journal, no_copy_is_later }
 import ./page_set { Group, PageSet }
 import ./replay
 
@@ -28,6 +29,10 @@ pub type Plant {
   // A pause never reaches the next tick.
   claim 0s <= @paused_for < @tick
 
+  claim replay.can_replay(@original.registers.job, @original.registers.writes_done, @journal)
+  claim @original.memory.pages.size == control.page_count
+  claim @spare.memory.pages.size == control.page_count
+
   // Once the spare has driven the furnace, the original never does again.
   claim every at, entry in @received {
     if entry.from == :spare {
@@ -36,6 +41,9 @@ pub type Plant {
   }
 
 pub fn Plant.new(take original: Guest, take furnace: Furnace, tick: Tick) -> Plant {
+  proved require original.registers.writes_done == 0
+  proved require original.memory.pages.size == control.page_count
+
   Plant { tick, furnace, journal: Journal.new(original.registers.job.page_count), original }
 }
 
@@ -117,12 +125,40 @@ pub spec fn Plant.is_current(self, page: Size) -> Bool {
     and registers.job.leaves_alone(page, copied, registers.writes_done)
 }
 
+// Whether the two machines have the same registers, and the same words in every page.
 pub spec fn Plant.has_exact_copy(self) -> Bool {
-  @spare.registers == @original.registers and every page in 0..@page_count() { @is_current(page) }
+  registers = @original.registers
+  @spare.registers == registers
+    and @spare.memory.pages == @original.memory.pages
+    and every page in control.page_count..@page_count() {
+      replay.is_alike(registers.job, @journal, registers.writes_done, page)
+    }
+}
+
+pub proof fn current_pages_make_an_exact_copy(plant: Plant) {
+  spec registers = plant.original.registers
+
+  require plant.spare.registers == registers
+  require every page in 0..plant.page_count() { plant.is_current(page) }
+
+  claim plant.has_exact_copy()
+
+  prove every page in 0..control.page_count { plant.is_current(page) }
+  prove every page in control.page_count..plant.page_count() {
+    replay.is_alike(registers.job, plant.journal, registers.writes_done, page)
+  } by {
+    prove plant.is_current(page)
+    no_copy_is_later(plant.journal, page, registers.writes_done)
+    if plant.journal.last_copy(page) is some(copied) {
+      other_writes_change_nothing(registers.job, page, copied, registers.writes_done)
+    }
+  }
 }
 
 // Makes the job's writes and the journal's copies, and compares the two machines word for word.
 pub fn Plant.replay_and_compare(self) -> Bool {
+  claim result == @has_exact_copy()
+
   registers = @original.registers
   replay.count_differing_pages(registers.job, registers.writes_done, @journal) == 0
     and @spare.memory.pages == @original.memory.pages

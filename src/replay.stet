@@ -5,14 +5,18 @@
 // it's booted, written, copied, written again and so on, and at last compared with the spare's. The
 // bytes come out as they would in order of time, but they never leave a core's nearest cache, all
 // cores can work at once, and a page needn't be kept once it has been compared.
+part proofs/replay
+
 import parallel
 import cpu/simd512
 import ./control
-import ./job { Job }
-import ./journal { Delivery, Journal }
-import ./memory { Page, Slot, stir_words, stirred, words_per_page }
+import ./job { Job, max_number }
+import ./journal { Delivery, Journal, last_before }
+import ./memory { Page, Slot, stirred, words_per_page }
 import ./page_set { group_pages, has_page }
+import ./vectors { copy_page }
 import ./write_index { WriteIndex }
+import ./writer { CameraWriter, HistorianWriter, ScatteredWriter, Span, Writer }
 
 // One page, on both machines.
 pub data PagePair { original: Page, spare: Page }
@@ -20,8 +24,47 @@ pub data PagePair { original: Page, spare: Page }
 const blank = [u64(0); words_per_page]
 const min_stage_writes = 1 << 18  // Enough to give four cores a block of the index each.
 
+// What a word of the spare holds: what the original's did when its page was last copied.
+pub spec fn spare_word(job: Job, journal: Journal, writes: Size, page: Size, slot: Slot) -> u64 {
+  copied = journal.last_copy_before(page, writes) else return 0
+  job.word_after(copied, page, slot)
+}
+
+// Whether the page would be the same on both machines, if each write and copy were made in turn.
+pub spec fn is_alike(job: Job, journal: Journal, writes: Size, page: Size) -> Bool {
+  every slot in 0..words_per_page {
+    spare_word(job, journal, writes, page, slot) == job.word_after(writes, page, slot)
+  }
+}
+
+spec fn count_unlike(job: Job, journal: Journal, writes: Size, first: Size, end: Size) -> Int {
+  claim result >= 0
+  claim (result == 0) == every page in first..end { is_alike(job, journal, writes, page) }
+
+  if end <= first { return 0 }
+  count_unlike(job, journal, writes, first, end - 1)
+    + Int(not is_alike(job, journal, writes, end - 1))
+}
+
+// Whether every word on both machines is what it would then be.
+spec fn PagePair.is_after(self, job: Job, journal: Journal, writes: Size, page: Size) -> Bool {
+  job.is_page_after(writes, page, @original) and every slot in 0..words_per_page {
+    @spare[slot] == spare_word(job, journal, writes, page, slot)
+  }
+}
+
+// Whether a job that runs could have left these.
+pub spec fn can_replay(job: Job, writes: Size, journal: Journal) -> Bool {
+  journal.is_in_order(writes) and (job.workload != :idle or writes == 0)
+}
+
 // Returns how many of the job's pages differ on the two machines, after this many writes.
 pub fn count_differing_pages(job: Job, writes: Size, journal: Journal) -> Size {
+  proved require can_replay(job, writes, journal)
+  claim result == count_unlike(job, journal, writes, control.page_count, job.page_count)
+  claim (result == 0)
+    == every page in control.page_count..job.page_count { is_alike(job, journal, writes, page) }
+
   if not job.is_scattered() or writes <= stage_size(job, words_per_page) {
     return run(job, writes, journal, writes, keeps_pages: false).differing
   }
@@ -46,159 +89,62 @@ pub fn run(
   keeps_pages: Bool,
 ) -> Replayed {
   require writes <= stage_writes or (keeps_pages and stage_writes > 0)
+  proved require can_replay(job, writes, journal)
+  claim result.differing == count_unlike(job, journal, writes, control.page_count, job.page_count)
 
   var kept = List<List<PagePair>>(), from = 0
+  spec size = if job.is_scattered() { 1 << write_index.region_bits_for(job) } else { group_pages }
   loop {
+    invariant 0 <= from <= writes and (from == 0 or (keeps_pages and stage_writes > 0))
+    invariant if from == 0 {
+      kept.is_empty()
+    } else {
+      kept.size == job.page_count.ceil_div(size)
+        and every region, pairs in kept { holds_region(pairs, job, journal, from, size, region) }
+    }
+
     to = min(from + stage_writes, writes)
     index = if job.is_scattered() { WriteIndex.new(job, from, to) } else { none }
     region_pages = index?.region_pages() else group_pages
-    stage = Stage { job, from, to, region_pages, keeps_pages }
+    stage = Stage { span: Span { job, from, to }, region_pages, keeps_pages }
 
     var differing = List.filled(job.page_count.ceil_div(region_pages), 0)
     kept.grow_to(differing.size, [])
+
+    // Passes run in any order, so each has to know this of its region before any has begun.
+    prove every region, pairs in kept { stage.can_start(region, journal, pairs) }
     parallel.each_index(differing.size, region => {
+      invariant kept.size == differing.size == job.page_count.ceil_div(size)
+      invariant every later in region..kept.size { stage.can_start(later, journal, kept[later]) }
+      invariant every done in 0..region {
+        stage.has_finished(done, journal, kept[done], differing[done])
+      }
+
       differing[region] = match index {
         some(found) => stage.run_scattered(region, found, journal, edit kept[region])
         none => stage.run_ring(region, journal, edit kept[region])
       }
     })
 
+    proof regions_add_up(job, journal, to, size, differing)
     if to == writes { return Replayed { differing: differing.sum(), pages: kept } }
     from = to
   }
 }
 
-// The writes `from..to`, and the copies that were made among them.
-data Stage { job: Job, from: Size, to: Size, region_pages: Size, keeps_pages: Bool }
+// A span of writes, and the copies that were made among them.
+data Stage { span: Span, region_pages: Size, keeps_pages: Bool }
 
 simd fn Stage.run_ring(self, region: Size, journal: Journal, edit kept: List<PagePair>) -> Size {
+  proved require @span.job.workload is :camera | :historian or @span.to == 0
+  proved require @can_start(region, journal, kept)
+  claim @has_finished(region, journal, kept, result)
+
   simd512.enable()
-  if @job.workload == :camera {
-    @run_camera(region, journal, edit kept)
+  if @span.job.workload == :camera {
+    @run_region(region, CameraWriter.new(), journal, edit kept)
   } else {
-    @run_historian(region, journal, edit kept)
-  }
-}
-
-// A page is rewritten whole once in each lap of the ring, and takes many laps at a time.
-inline fn Stage.run_camera(
-  self,
-  region: Size,
-  journal: Journal,
-  edit kept: List<PagePair>,
-) -> Size {
-  lap = @job.ring_pages()
-  var salts = [u64(0); 64]
-  @each_page(region, edit kept, (page, edit pair) => {
-    place = page - control.page_count
-    var next = if place < lap { place + (@from - place).ceil_div(lap) * lap } else { @to }
-    @write_and_copy(page, journal, edit pair, (edit original, until) => {
-      while next < until {
-        laps = min((until - next).ceil_div(lap), salts.size)
-        for k in 0..laps { salts[k] = @job.salt(next + k * lap) }
-        for eighth in 0..8 { stir_eighth(edit original, eighth, salts[..laps]) }
-        next += laps * lap
-      }
-    })
-  })
-}
-
-// A page's eight records are written in turn, once in each lap. An idle job has no writes to make.
-inline fn Stage.run_historian(
-  self,
-  region: Size,
-  journal: Journal,
-  edit kept: List<PagePair>,
-) -> Size {
-  lap = @job.ring_pages() * 8
-  first_lap = @from / lap * lap
-  @each_page(region, edit kept, (page, edit pair) => {
-    // The page's next write is to this record, in the lap that reaches the page at `arrival`.
-    var arrival = first_lap + (page - control.page_count) * 8
-    var record = (@from - arrival).clamp(0, 8)
-    @write_and_copy(page, journal, edit pair, (edit original, until) => {
-      while arrival < until {
-        end = min(until - arrival, 8)
-        var salts = [u64(0); 8]
-        for k in 0..8 { salts[k] = @job.salt_after(arrival, u32(k)) }
-        for k in record..end { stir_eighth(edit original, k, [salts[k]]) }
-        if end < 8 {
-          record = end
-          break
-        }
-
-        (arrival, record) = (arrival + lap, 0)
-      }
-    })
-  })
-}
-
-spec fn stirred_by_all(word: u64, salts: [u64], slot: Slot) -> u64 {
-  last = salts.last() else return word
-  stirred(stirred_by_all(word, salts[..salts.size - 1], slot), last, u64(slot))
-}
-
-// Takes an eighth of a page through all the salts, while it stays in eight vector registers.
-inline fn stir_eighth(edit words: Page, eighth: Size, salts: [u64]) {
-  require eighth < 8
-  claim every slot in 0..words_per_page {
-    before = (old words)[slot]
-    words[slot] == if slot / 64 == eighth { stirred_by_all(before, salts, slot) } else { before }
-  }
-
-  first = eighth * 64
-  var rows = load_eighth(words, eighth)
-  for at, salt in salts {
-    invariant every i in 0..8 {
-      every k in 0..8 {
-        rows[i][k] == stirred_by_all(words[first + i * 8 + k], salts[..at], first + i * 8 + k)
-      }
-    }
-
-    stir_rows(edit rows, first, salt)
-  }
-
-  store_eighth(edit words, eighth, rows)
-}
-
-type Rows = [[u64; 8]; 8]
-
-inline fn load_eighth(words: Page, eighth: Size) -> Rows {
-  require eighth < 8
-  claim every i in 0..8 {
-    every k in 0..8 { result[i][k] == words[eighth * 64 + i * 8 + k] }
-  }
-
-  var rows = [[u64(0); 8]; 8]
-  for i in 0..8 {
-    for k in 0..8 { rows[i][k] = words[eighth * 64 + i * 8 + k] }
-  }
-
-  rows
-}
-
-inline fn stir_rows(edit rows: Rows, first: Slot, salt: u64) {
-  claim every i in 0..8 {
-    every k in 0..8 {
-      rows[i][k] == stirred((old rows)[i][k], salt, u64(first + i * 8 + k))
-    }
-  }
-
-  shifted = salt +% u64(first)
-  for i in 0..8 {
-    for k in 0..8 { rows[i][k] = stirred(rows[i][k], shifted, u64(i * 8 + k)) }
-  }
-}
-
-inline fn store_eighth(edit words: Page, eighth: Size, rows: Rows) {
-  require eighth < 8
-  claim every slot in 0..words_per_page {
-    words[slot]
-      == if slot / 64 == eighth { rows[slot / 8 % 8][slot % 8] } else { (old words)[slot] }
-  }
-
-  for i in 0..8 {
-    for k in 0..8 { words[eighth * 64 + i * 8 + k] = rows[i][k] }
+    @run_region(region, HistorianWriter.new(@span), journal, edit kept)
   }
 }
 
@@ -209,85 +155,134 @@ simd fn Stage.run_scattered(
   journal: Journal,
   edit kept: List<PagePair>,
 ) -> Size {
-  simd512.enable()
-  sorted = index.sort_region(region)
-  var salts = List<u64>()
-  @job.specialize(job => @each_page(region, edit kept, (page, edit pair) => {
-    writes = sorted.to_page(page - region * @region_pages)
-    salts.grow_to(writes.size, 0)
-    for k, write in writes { salts[k] = job.salt_after(@from, write) }
+  proved require index.job == @span.job and index.region_pages() == @region_pages
+  proved require index.from == @span.from and index.offsets.size == @span.to - @span.from
+  proved require @can_start(region, journal, kept)
+  claim @has_finished(region, journal, kept, result)
 
-    var at = 0
-    @write_and_copy(page, journal, edit pair, (edit original, until) => {
-      while at < writes.size and writes[at] < until - @from {
-        stir_words(
-          edit original,
-          job.scattered_slot(salts[at]),
-          job.workload.record_words,
-          salts[at],
-        )
-        at += 1
-      }
-    })
-  }))
+  simd512.enable()
+  @span.job.specialize(job => {
+    writer = ScatteredWriter.new(index.sort_region(region), region * @region_pages)
+    Stage { ..self, span: Span { ..@span, job } }.run_region(region, writer, journal, edit kept)
+  })
 }
 
-// Passes each of the job's pages in the region to `advance`, and counts those that then differ.
-inline fn Stage.each_page(
+// Takes each of the job's pages in the region through the stage, and counts those that then differ.
+inline fn Stage.run_region<W: Writer>(
   self,
   region: Size,
+  take writer: W,
+  journal: Journal,
   edit kept: List<PagePair>,
-  advance: fn(Size, edit PagePair),
 ) -> Size {
-  first = max(region * @region_pages, control.page_count)
+  spec first_page = start_of(@span.job, @region_pages, region)
+  spec end_page = start_of(@span.job, @region_pages, region + 1)
+  proved require every page in first_page..end_page { writer.can_write(@span, page) }
+  proved require @can_start(region, journal, kept)
+  claim @has_finished(region, journal, kept, result)
+
+  job = @span.job
+  first = (region * @region_pages).clamp(control.page_count, job.page_count)
+  end = ((region + 1) * @region_pages).clamp(control.page_count, job.page_count)
   var pair = PagePair { original: blank, spare: blank }, differing = 0
-  for page in first..min((region + 1) * @region_pages, @job.page_count) {
-    if @from == 0 {
-      salt = @job.boot_salt(page)
-      for slot in 0..words_per_page { pair.original[slot] = stirred(0, salt, u64(slot)) }
+  for page in first..end {
+    invariant differing == count_unlike(job, journal, @span.to, first, page)
+    invariant every later in page..end { writer.can_write(@span, later) }
+    invariant kept.size
+      == if @span.from > 0 { end - first } else if @keeps_pages { page - first } else { 0 }
+    invariant every at, held in kept {
+      writes = if @keeps_pages and first + at < page { @span.to } else { @span.from }
+      held.is_after(job, journal, writes, first + at)
+    }
+
+    if @span.from == 0 {
+      boot_page(job, page, edit pair.original)
     } else {
       pair = kept[page - first]
     }
 
-    advance(page, edit pair)
-    var changed_bits: u64 = 0
-    for slot in 0..words_per_page { changed_bits |= pair.original[slot] ^ pair.spare[slot] }
-    differing += Int(changed_bits != 0)
+    write_and_copy(@span, page, edit writer, journal, edit pair)
+    differing += Int(pair.differs())
     if @keeps_pages {
-      if @from == 0 { kept.push(pair) } else { kept[page - first] = pair }
+      if @span.from == 0 { kept.push(pair) } else { kept[page - first] = pair }
     }
   }
 
   differing
 }
 
-// `write_until` has to make the page's remaining writes whose numbers are below the one it's given.
+inline fn boot_page(job: Job, page: Size, edit words: Page) {
+  claim job.is_page_after(0, page, words)
+
+  salt = job.boot_salt(page)
+  for slot in 0..words_per_page { words[slot] = stirred(0, salt, u64(slot)) }
+}
+
+inline fn PagePair.differs(self) -> Bool {
+  claim result == not every slot in 0..words_per_page { @original[slot] == @spare[slot] }
+
+  var changed_bits: u64 = 0
+  for slot in 0..words_per_page {
+    invariant (changed_bits == 0) == every done in 0..slot { @original[done] == @spare[done] }
+
+    changed_bits |= @original[slot] ^ @spare[slot]
+  }
+
+  changed_bits != 0
+}
+
 // A copy that falls between two stages is made in both, which does no harm.
-inline fn Stage.write_and_copy(
-  self,
+inline fn write_and_copy<W: Writer>(
+  span: Span,
   page: Size,
+  edit writer: W,
   journal: Journal,
   edit pair: PagePair,
-  write_until: fn(edit Page, Size),
 ) {
-  var has_spare = @from > 0
-  for delivery in journal.by_group[page / group_pages] {
-    if has_page(delivery.bits, page) and @from <= delivery.writes_done <= @to {
-      write_until(edit pair.original, delivery.writes_done)
+  proved require writer.can_write(span, page) and journal.is_in_order(max_number)
+  proved require span.from <= span.to and control.page_count <= page < span.job.page_count
+  proved require span.job.is_page_after(span.from, page, pair.original)
+  proved require span.from == 0 or pair.is_after(span.job, journal, span.from, page)
+
+  // No write or copy is missed, repeated or made out of turn.
+  claim pair.is_after(span.job, journal, span.to, page)
+  claim every other: Size {
+    if (old writer).can_write(span, other) { writer.can_write(span, other) }
+  }
+
+  writer.turn_to(span, page)
+  deliveries = journal.by_group[page / group_pages]
+  var has_spare = span.from > 0, done = span.from
+  for at, delivery in deliveries {
+    invariant writer.is_at(span, page, done) and span.job.is_page_after(done, page, pair.original)
+    invariant every other: Size {
+      if (old writer).can_write(span, other) { writer.can_write(span, other) }
+    }
+
+    invariant if last_before(deliveries[..at], page, span.to) is some(copied)
+        and copied >= span.from {
+      has_spare
+        and done == copied
+        and pair.spare == pair.original
+        and at > 0
+        and copied <= deliveries[at - 1].writes_done
+    } else {
+      has_spare == (span.from > 0)
+        and done == span.from
+        and pair.spare == (old pair).spare
+        and last_before(deliveries[..at], page, span.to)
+          == last_before(deliveries[..at], page, span.from)
+    }
+
+    if has_page(delivery.bits, page) and span.from <= delivery.writes_done <= span.to {
+      writer.write(span, page, done, delivery.writes_done, edit pair.original)
       copy_page(pair.original, edit pair.spare)
-      has_spare = true
+      (has_spare, done) = (true, delivery.writes_done)
     }
   }
 
-  write_until(edit pair.original, @to)
+  writer.write(span, page, done, span.to, edit pair.original)
 
   // Until its first copy, the spare's page is blank.
   if not has_spare { pair.spare = blank }
-}
-
-// An assignment would call a routine whose vectors are half as wide.
-inline fn copy_page(from: Page, edit to: Page) {
-  claim to == from
-
-  for eighth in 0..8 { store_eighth(edit to, eighth, load_eighth(from, eighth)) }
 }

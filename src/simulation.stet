@@ -65,9 +65,10 @@ fn Scenario.run_with_migration(self, edit rounds: List<Round>) -> Migrated {
 
   // This is where the job's pages are written and copied, so it's done however the migration ended.
   is_exact = plant.replay_and_compare()
-  if outcome is :handed_over(_) and not is_exact {
-    panic("the spare differs from the original at handover")
-  }
+  check(
+    is_exact or outcome is not :handed_over(_),
+    "the spare differs from the original at handover",
+  )
 
   plant.run_for(@after)
   driver = if plant.selector == :original { plant.original } else { plant.spare }
@@ -77,6 +78,14 @@ fn Scenario.run_with_migration(self, edit rounds: List<Round>) -> Migrated {
     glass_celsius: plant.furnace.glass_celsius,
     writes: driver.registers.writes_done,
   }
+}
+
+// What's checked here is also proved, so only a fault in the compiler or the computer could fail
+// it.
+fn check(holds: Bool, problem: Str) {
+  proved require holds
+
+  if not holds { panic("{problem}") }
 }
 
 fn first_different_command(a: [Received], b: [Received]) -> Size? {

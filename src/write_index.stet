@@ -8,11 +8,10 @@ part proofs/write_index
 import parallel
 import cpu/simd512
 import ./counting_sort { has_placed, place_next, places_of, start_placing }
-import ./job { Job }
+import ./job { Job, max_number }
 
 const block_writes = 1 << 16
 const max_regions = 256
-const max_number = 1 << 56  // The number of a write is a Size.
 
 // A write is kept as a u32, which counts from the first in the index.
 pub const max_writes = 1 << 31
@@ -93,8 +92,9 @@ pub fn WriteIndex.new(job: Job, from: Size, to: Size) -> WriteIndex {
   require 0 <= to - from <= max_writes
   proved require job.is_scattered()
   claim result.job == job and result.from == from and result.offsets.size == to - from
+  claim result.region_bits == region_bits_for(job)
 
-  region_bits: RegionBits = ((job.page_count - 1) / max_regions).bit_width()
+  region_bits = region_bits_for(job)
   var offsets = List.filled(to - from, u16(0))
   var starts = List.filled((to - from).ceil_div(block_writes), [u32(0); max_regions + 1])
   parallel.each_index(starts.size, block => {
@@ -116,6 +116,8 @@ pub fn WriteIndex.new(job: Job, from: Size, to: Size) -> WriteIndex {
 
   WriteIndex { job, from, region_bits, offsets, starts }
 }
+
+pub fn region_bits_for(job: Job) -> RegionBits { ((job.page_count - 1) / max_regions).bit_width() }
 
 pub fn WriteIndex.region_pages(self) -> Size { 1 << @region_bits }
 
