@@ -1,5 +1,5 @@
 import ./memory { Memory }
-import ./plain
+import /test/plain
 
 type FewPages = Int where min_pages <= it <= 80
 

@@ -1,7 +1,7 @@
 import sim
 import ./job { Workload, min_pages }
 import ./page_set { Group }
-import ./plain
+import /test/plain
 
 // Copies any pages at any times, so that many on the spare end up stale or blank.
 fn expect_plain_bytes(job: Job, steps: Size, most_writes: Size) {

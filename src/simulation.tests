@@ -1,6 +1,6 @@
 import sim
 import ./furnace { Command }
-import ./plain
+import /test/plain
 import ./replay
 
 const small = Scenario {

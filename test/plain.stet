@@ -1,15 +1,15 @@
 // A whole run, written plainly, for tests to compare the program with. Both memories are held
 // whole, and each write and each copy is made when it happens.
 import bitset { BitSet }
-import ./control
-import ./furnace { Furnace, Tick }
-import ./guest { Throttle }
-import ./job { Rate, Workload }
-import ./link { Link }
-import ./memory { Memory, Page, words_per_page }
-import ./migration { Outcome, Pause, Round }
-import ./policy { Policy }
-import ./simulation { Scenario, Summary }
+import /src/control
+import /src/furnace { Furnace, Tick }
+import /src/guest { Throttle }
+import /src/job { Rate, Workload }
+import /src/link { Link }
+import /src/memory { Memory, Page, words_per_page }
+import /src/migration { Outcome, Pause, Round }
+import /src/policy { Policy }
+import /src/simulation { Scenario, Summary }
 
 pub data Guest {
   memory: Memory,

@@ -1,0 +1,79 @@
+// Compares whole runs with the plain version's on guests of the usual size, word for word. It runs
+// on all cores, and needs about 1 GiB. To try the optimized vector code too, run what
+// `stet build test/real_size.stet` makes.
+import /src/furnace { Furnace }
+import /src/guest { Guest }
+import /src/job { Job, Workload }
+import /src/link { Link }
+import /src/migration { Round, migrate }
+import ./plain
+import /src/plant { Plant }
+import /src/replay
+import /src/simulation { Scenario }
+
+fn usual(workload: Workload) -> Scenario {
+  Scenario {
+    pages: 65_536,
+    workload,
+    rate: workload.usual_rate,
+    seed: 1,
+    tick: 10ms,
+    link: Link { megabits: 1000, latency: 100us },
+    max_throttle: 99,
+    before: 1s,
+    after: 100ms,
+  }
+}
+
+// Returns what differs, if anything does.
+fn compare(scenario: Scenario) -> Text? {
+  expected = plain.run(scenario)
+  if scenario.run() != expected.summary { return "the summary" }
+
+  job = Job { workload: scenario.workload, seed: scenario.seed, page_count: scenario.pages }
+  guest = Guest.boot(job, scenario.rate, scenario.tick)
+  var plant = Plant.new(guest, Furnace.new(scenario.seed), scenario.tick), rounds = List<Round>()
+  plant.run_for(scenario.before)
+  _ = migrate(edit plant, scenario.link, scenario.max_throttle, edit rounds)
+
+  writes = plant.original.registers.writes_done
+  for stage_writes in [writes, writes / 3 + 1] {
+    var page = plant.original.memory.pages.size
+    if plant.original.memory.pages != expected.original[..page] { return "a control page" }
+    if plant.spare.memory.pages != expected.spare[..page] { return "a control page of the spare" }
+
+    for pairs in replay.run(job, writes, plant.journal, stage_writes, keeps_pages: true).pages {
+      for pair in pairs {
+        if pair.original != expected.original[page] { return "page {page}" }
+        if pair.spare != expected.spare[page] { return "page {page} of the spare" }
+        page += 1
+      }
+    }
+
+    if page != scenario.pages { return "the number of pages" }
+  }
+
+  none
+}
+
+fn main() -> u8 {
+  var scenarios = Workload.all.map(workload => usual(workload))
+
+  // The last region isn't full here, and the cut leaves the spare's pages stale or blank.
+  database = usual(:database)
+  scenarios.push(Scenario { ..database, pages: 65_601, link: Link { ..database.link, cut_at: 1s } })
+
+  // This camera makes more laps between two copies than the replay takes at a time.
+  scenarios.push(Scenario { ..usual(:camera), pages: 4001, before: 3s })
+
+  for number, scenario in scenarios {
+    if compare(scenario) is some(difference) {
+      Console.print(
+        "run {number}, {scenario.workload}: {difference} differs from the plain version's"
+      )
+      return 1
+    }
+  }
+
+  0
+}
