@@ -10,7 +10,7 @@ const recipe_page = 0
 const target_slot = 0
 const tick_micros_slot = 1
 
-const state_page = 1
+pub const state_page = 1
 const ticks_slot = 0
 const integral_slot = 1
 

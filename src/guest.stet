@@ -50,6 +50,12 @@ pub fn Guest.work(edit self, time: Duration, throttle: Throttle) {
   if @registers.job.workload != :idle { @registers.writes_done += progress / whole_write }
 }
 
+// The most different pages that the guest can write from one tick to the next.
+pub fn Registers.most_pages_per_tick(self, tick: Tick, throttle: Throttle) -> Size {
+  work = if @job.workload == :idle { 0 } else { tick.micros() * (100 - throttle) * @rate }
+  control.pages_written_per_tick + @job.most_pages(work.ceil_div(whole_write))
+}
+
 // Adds the pages that were written since the last call to `dirty`, and returns how many they are.
 pub fn Guest.collect_written(edit self, edit log: DirtyLog, edit dirty: PageSet) -> Size {
   by_job = log.collect(@registers.job, @writes_collected, @registers.writes_done, edit dirty)

@@ -87,6 +87,12 @@ pub proof fn other_writes_change_nothing(job: Job, page: Size, from: Size, to: S
   }
 }
 
+// The most different pages that this many writes in a row can go to.
+pub fn Job.most_pages(self, writes: Size) -> Size {
+  if writes == 0 or @is_scattered() { return writes }
+  min((writes - 1).ceil_div(@records_per_page()) + 1, @ring_pages())
+}
+
 // Whether each write's salt picks its record. If not, the writes go round and round a ring.
 pub inline fn Job.is_scattered(self) -> Bool { @workload is :database | :flood }
 

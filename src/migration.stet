@@ -65,7 +65,9 @@ pub fn migrate(
   }
 
   page_count = plant.page_count()
-  var policy = Policy.new(page_count, capacity, max_throttle)
+  is_sure_to_fit =
+    plant.original.registers.most_pages_per_tick(plant.tick, max_throttle) <= capacity
+  var policy = Policy.new(page_count, capacity, max_throttle, may_shorten: is_sure_to_fit)
   var transfer = Transfer { link, log: DirtyLog.new(page_count), sweep: Sweep.over_all(page_count) }
   var number = 0
   plant.prepare_spare()
@@ -78,7 +80,10 @@ pub fn migrate(
 
     number += 1
     throttle = policy.throttle
-    (sent, working_set) = transfer.copy_round(edit plant, throttle)
+
+    // Such a guest only stalls if it writes a whole batch in each tick, so one page more will do.
+    skips_state_page = is_sure_to_fit and policy.is_retrying()
+    (sent, working_set) = transfer.copy_round(edit plant, throttle, skips_state_page)
       else return :link_failed_in_round(number, transfer.now)
 
     left = transfer.sweep.dirty.count()
@@ -115,7 +120,12 @@ spec fn is_up_to_date(plant: Plant, dirty: PageSet) -> Bool {
 type Transfer { link: Link, log: DirtyLog, sweep: Sweep, now: Duration = 0s }
 
 // Returns the pages sent and the working set, or none if the link failed.
-fn Transfer.copy_round(edit self, edit plant: Plant, throttle: Throttle) -> (Size, Size)? {
+fn Transfer.copy_round(
+  edit self,
+  edit plant: Plant,
+  throttle: Throttle,
+  skips_state_page: Bool,
+) -> (Size, Size)? {
   proved require is_up_to_date(plant, @sweep.dirty)
   proved require @link.round_trip(1) <= plant.tick
   claim terminates
@@ -133,6 +143,11 @@ fn Transfer.copy_round(edit self, edit plant: Plant, throttle: Throttle) -> (Siz
     invariant is_up_to_date(plant, @sweep.dirty) and plant.tick == old plant.tick
 
     decreases @sweep.dirty.words.size * group_pages - @sweep.cursor
+
+    // The next tick writes this page again, and so puts it back.
+    if skips_state_page {
+      @sweep.dirty.remove_group(Group { number: 0, bits: 1 << control.state_page })
+    }
 
     batch = @sweep.take_batch(batch_limit)
     if @link.fate(@now, batch.size) is not :acknowledged { return none }

@@ -1,3 +1,5 @@
+import sim
+import /test/plain
 import ./furnace { Furnace, Tick }
 import ./guest { Guest }
 import ./job { Job, Rate, Workload, min_pages }
@@ -143,10 +145,86 @@ test "over a sound link, a guest moves if its throttled writes fit in a pause" (
   outcome = Trial { pages, workload, rate, seed, link, max_throttle }.run().outcome
   expect outcome is not :link_failed_in_round(_, _) | :link_failed_in_pause(_)
 
-  // Each write dirties at most one page. One page more is left for working off the backlog.
+  // Each write dirties at most one page.
   most_written = 2 + (rate * (100 - max_throttle)).ceil_div(100 * 1000)
-  bits = 512 + (most_written + 1) * 4104 * 8
+  bits = 512 + most_written * 4104 * 8
   if 100 + 2 * Int(latency) + bits.ceil_div(megabits) < 1000 { expect outcome is :handed_over(_) }
+}
+
+// Leaves out the replay and the run with no migration, so it's quick at any size.
+fn Trial.migrate_only(self) -> Result {
+  var plant = @plant(), rounds = List<Round>()
+  outcome = migrate(edit plant, @link, @max_throttle, edit rounds)
+  Result { outcome, rounds, plant }
+}
+
+test "a guest whose writes just fill a pause moves, at any tick and size" (
+  workload: Workload,
+  seed: u64,
+) {
+  set_time_limit(120s)
+  tick: Tick = sim.one_of([1ms, 1300us, 10ms, 77_777us, 1s])
+  capacity = 2 + Sim.below(sim.one_of([8, 100, 1000]))
+  pages = min_pages + Sim.below(capacity * sim.one_of([1, 5, 80]))
+  max_throttle: Throttle = sim.one_of([0, 50, 99])
+
+  // The slowest link that carries that many pages in a pause, and the most writes that it allows.
+  latency = Sim.below(200) * 1us
+  megabits = (512 + capacity * 4104 * 8).ceil_div((tick - 101us - latency * 2).micros())
+  writes = if workload == :historian { max((capacity - 3) * 8 + 1, 0) } else { capacity - 2 }
+  rate = min(writes * 100_000_000 / (tick.micros() * (100 - max_throttle)), 200_000)
+  expect plain.most_pages_per_tick(workload, pages, rate, tick, max_throttle) <= capacity
+
+  trial = Trial {
+    pages,
+    workload,
+    rate,
+    seed,
+    tick,
+    link: Link { megabits, latency },
+    max_throttle,
+  }
+
+  expect trial.migrate_only().outcome is :handed_over(_)
+}
+
+test "a guest that writes a whole batch in each tick still moves" {
+  trial = each(
+    Trial {
+      pages: 20,
+      workload: :camera,
+      rate: 3000,
+      link: Link { megabits: 295, latency: 169us },
+      max_throttle: 0,
+    },
+    Trial {
+      pages: 57,
+      workload: :flood,
+      seed: 49,
+      link: Link { megabits: 242, latency: 39us },
+      max_throttle: 50,
+    },
+  )
+
+  result = trial.migrate_only()
+  expect result.rounds.any(round => round.decision == :retry) and result.outcome is :handed_over(_)
+  expect result.plant.replay_and_compare()
+}
+
+test "a pause that may not come again isn't put off to shorten it" {
+  // Six pages fit in a pause, and this guest writes seven in most ticks.
+  link = Link { megabits: 262, latency: 42us }
+  result = Trial {
+    pages: 34,
+    workload: :flood,
+    rate: 5037,
+    seed: 44,
+    link,
+    max_throttle: 0,
+  }.migrate_only()
+
+  expect result.rounds.map(round => round.left) == [12, 8, 6] and result.rounds[2].working_set == 5
+  expect result.outcome is :handed_over(pause) and pause.pages == 6
 }
 
 test "the rules hold for any guest and any cut" (

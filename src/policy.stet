@@ -19,13 +19,23 @@ pub type Policy {
   pub readonly throttle: Throttle = 0,
   smallest_left: Size,  // Since the throttle last changed.
   retries_left: Retries = max_retries,
-  may_shorten: Bool = true,
+  may_shorten: Bool,
 }
   claim @throttle <= @max_throttle
 
-pub fn Policy.new(page_count: Size, pause_capacity: Size, max_throttle: Throttle) -> Policy {
-  Policy { pause_capacity, max_throttle, smallest_left: page_count }
+// A pause that's put off may not come again, so shortening it is only for a guest that's sure to
+// fit.
+pub fn Policy.new(
+  page_count: Size,
+  pause_capacity: Size,
+  max_throttle: Throttle,
+  may_shorten: Bool,
+) -> Policy {
+  Policy { pause_capacity, max_throttle, smallest_left: page_count, may_shorten }
 }
+
+// Whether there has been a round with no progress since the last that made some.
+pub fn Policy.is_retrying(self) -> Bool { @retries_left < max_retries }
 
 // Gets smaller with each round that isn't the last, so the rounds can't go on forever.
 pub spec fn Policy.patience(self) -> Int {

@@ -1,6 +1,7 @@
 // Memory has 10,000 pages, and 100 fit in a pause.
 fn decisions(lefts: [Size], working_set: Size, max_throttle: Throttle) -> List<(Decision, Int)> {
-  var policy = Policy.new(10_000, 100, max_throttle), made = List<(Decision, Int)>()
+  var policy = Policy.new(10_000, 100, max_throttle, may_shorten: true)
+  var made = List<(Decision, Int)>()
   for left in lefts {
     decision = policy.decide(left, working_set)
     made.push((decision, policy.throttle))

@@ -63,6 +63,23 @@ fn any_scenario(workload: Workload, seed: u64) -> Scenario {
   }
 }
 
+test "a round that skips the state page is as the plain version's" {
+  link = Link { megabits: 242, latency: 39us }
+  scenario = Scenario {
+    ..small,
+    pages: 57,
+    rate: 8000,
+    seed: 49,
+    link,
+    max_throttle: 50,
+    before: 0s,
+  }
+
+  summary = scenario.run()
+  expect summary.rounds.any(round => round.decision == :retry)
+    and summary == plain.run(scenario).summary
+}
+
 test "a run has the plain version's summary, and leaves the same bytes on both machines" (
   workload: Workload,
   seed: u64,

@@ -76,6 +76,24 @@ fn Plant.advance(edit self, throttle: Throttle = 0, paused_for: Duration = 0s) {
   @ticks += 1
 }
 
+// The control loop writes two. A historian's writes touch the most pages when the first of them is
+// to a page's last record.
+pub fn most_pages_per_tick(
+  workload: Workload,
+  page_count: Size,
+  rate: Rate,
+  tick: Tick,
+  throttle: Throttle,
+) -> Size {
+  writes = (tick.micros() * (100 - throttle) * rate).ceil_div(100_000_000)
+  2 + match workload {
+    :idle => 0
+    :historian => if writes == 0 { 0 } else { min((7 + writes).ceil_div(8), page_count - 4) }
+    :camera => min(writes, (page_count - 4).ceil_div(4))
+    :database | :flood => writes
+  }
+}
+
 // The memories are as the migration left them.
 pub data Run { summary: Summary, original: List<Page>, spare: List<Page> }
 
@@ -123,13 +141,17 @@ fn migrate(
   capacity = link.pages_within(plant.tick - 101us)
   if capacity < 2 { return :tick_too_short(100us + link.round_trip(2)) }
 
-  var policy = Policy.new(spare.size, capacity, max_throttle)
+  is_sure_to_fit = most_pages_per_tick(
+    plant.guest.workload, spare.size, plant.rate, plant.tick, max_throttle,
+  ) <= capacity
+  var policy = Policy.new(spare.size, capacity, max_throttle, may_shorten: is_sure_to_fit)
   var dirty = BitSet.new().complement(spare.size), cursor = 0, now = 0s
   plant.guest.memory.forget_written()
   loop {
     (number, throttle) = (rounds.size + 1, policy.throttle)
     var sent = 0, written = 0, ticks = 0, has_ended = false
     while not has_ended {
+      if is_sure_to_fit and policy.is_retrying() { dirty.remove(control.state_page) }
       ahead = dirty.list().filter(page => page >= cursor)
       in_turn = ahead + dirty.list().filter(page => page < cursor)
       batch = in_turn.first_items(link.pages_within(plant.tick))
