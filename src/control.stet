@@ -36,6 +36,7 @@ pub fn boot(edit memory: Memory, tick: Tick) {
 
 pub fn step(edit memory: Memory, reading: Reading) -> Command {
   claim memory.has_logged_changes_since(old memory)
+  claim if (old memory).has_logged_nothing() { memory.has_logged_pair_with(state_page) }
 
   tick_micros = load(memory, recipe_page, tick_micros_slot)
   ticks = load(memory, state_page, ticks_slot)

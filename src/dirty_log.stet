@@ -19,6 +19,7 @@ pub fn DirtyLog.new(page_count: Size) -> DirtyLog { DirtyLog { seen: PageSet.emp
 pub fn DirtyLog.collect(edit self, job: Job, from: Size, to: Size, edit dirty: PageSet) -> Size {
   claim dirty.has_grown_from(old dirty)
   claim every number in from..to { dirty.has(job.page_of(number)) }
+  claim dirty.count() <= (old dirty).count() + job.most_pages(max(to - from, 0))
 
   if to <= from { return 0 }
   if not job.is_scattered() { return collect_ring(job, from, to, edit dirty) }
@@ -32,7 +33,9 @@ pub fn DirtyLog.collect(edit self, job: Job, from: Size, to: Size, edit dirty: P
   job.find_pages(from, edit @pages)
 
   var count = 0
-  for page in @pages {
+  for at, page in @pages {
+    invariant dirty.count() <= (old dirty).count() + at
+
     count += Int(not @seen.has(page))
     @seen.add(page)
     dirty.add(page)
@@ -47,9 +50,20 @@ fn collect_many(job: Job, from: Size, to: Size, edit dirty: PageSet) -> Size {
   proved require job.is_scattered() and from <= to
   claim dirty.has_grown_from(old dirty)
   claim every number in from..to { dirty.has(job.page_of(number)) }
+  claim dirty.count() <= (old dirty).count() + to - from
 
   var written = PageSet.empty(job.page_count)
-  for log in log_parts(job, from, to) { written.add_all(log) }
+  logs = log_parts(job, from, to)
+  for at, log in logs {
+    invariant every page: Size {
+      if logs[..at].any(done => done.has(page)) { written.has(page) }
+    }
+
+    invariant written.count() <= logs[..at].sum(done => done.count())
+
+    written.add_all(log)
+  }
+
   dirty.add_all(written)
   written.count()
 }
@@ -57,6 +71,7 @@ fn collect_many(job: Job, from: Size, to: Size, edit dirty: PageSet) -> Size {
 fn log_parts(job: Job, from: Size, to: Size) -> List<PageSet> {
   proved require job.is_scattered() and from <= to
   claim every number in from..to { result.any(log => log.has(job.page_of(number))) }
+  claim result.sum(log => log.count()) <= to - from
 
   share = (to - from).ceil_div(parts)
   parallel.filled_by(parts, part => {
@@ -68,6 +83,7 @@ fn pages_written(job: Job, from: Size, to: Size) -> PageSet {
   proved require job.is_scattered()
   claim never panics
   claim every number in from..to { result.has(job.page_of(number)) }
+  claim result.count() <= max(to - from, 0)
 
   var written = PageSet.empty(job.page_count), buffer = [u32(0); 512], first = from
   while first < to {
@@ -75,6 +91,7 @@ fn pages_written(job: Job, from: Size, to: Size) -> PageSet {
     job.find_pages(first, edit pages)
     for at, page in pages {
       invariant every number in from..first + at { written.has(job.page_of(number)) }
+      invariant written.count() <= first + at - from
 
       written.add(page)
     }
@@ -90,6 +107,7 @@ fn collect_ring(job: Job, from: Size, to: Size, edit dirty: PageSet) -> Size {
   proved require not job.is_scattered() and from < to
   claim dirty.has_grown_from(old dirty)
   claim every number in from..to { dirty.has(job.page_of(number)) }
+  claim dirty.count() <= (old dirty).count() + job.most_pages(to - from)
 
   (ring, per_page) = (job.ring_pages(), job.records_per_page())
   first = from / per_page % ring

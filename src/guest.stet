@@ -17,10 +17,12 @@ pub data Registers {
   job: Job = Job {},
   rate: Rate = 0,
   writes_done: Size = 0,
-  partial_write: Size = 0,  // Progress toward the next write, out of `whole_write`.
+  partial_write: PartialWrite = 0,
 }
 
 const whole_write = 1_000_000 * 100  // Work is counted in microseconds times percent.
+
+type PartialWrite = Int where 0 <= it < whole_write  // Progress toward the next write.
 
 pub data Guest {
   memory: Memory = Memory.zeroed(control.page_count),  // The control loop's pages.
@@ -45,6 +47,10 @@ pub fn Guest.work(edit self, time: Duration, throttle: Throttle) {
   // However much or little it runs, it can't influence the control loop.
   claim identical(@memory, old @memory)
 
+  claim 0
+    <= @registers.writes_done - old @registers.writes_done
+    <= @registers.most_writes(time, throttle)
+
   progress = @registers.partial_write + time.micros() * (100 - throttle) * @registers.rate
   @registers.partial_write = progress % whole_write
   if @registers.job.workload != :idle { @registers.writes_done += progress / whole_write }
@@ -52,12 +58,33 @@ pub fn Guest.work(edit self, time: Duration, throttle: Throttle) {
 
 // The most different pages that the guest can write from one tick to the next.
 pub fn Registers.most_pages_per_tick(self, tick: Tick, throttle: Throttle) -> Size {
-  work = if @job.workload == :idle { 0 } else { tick.micros() * (100 - throttle) * @rate }
-  control.pages_written_per_tick + @job.most_pages(work.ceil_div(whole_write))
+  // That's no more than the control loop's two, and one for each write.
+  claim result <= 2 + (tick.micros() * (100 - throttle) * @rate).ceil_div(100_000_000)
+
+  control.pages_written_per_tick + @job.most_pages(@most_writes(tick, throttle))
+}
+
+pub fn Registers.most_writes(self, time: Duration, throttle: Throttle) -> Size {
+  require 0s <= time <= 1s
+
+  if @job.workload == :idle { return 0 }
+  (time.micros() * (100 - throttle) * @rate).ceil_div(whole_write)
+}
+
+pub spec fn Guest.has_logged_nothing(self) -> Bool {
+  @writes_collected == @registers.writes_done and @memory.has_logged_nothing()
 }
 
 // Adds the pages that were written since the last call to `dirty`, and returns how many they are.
 pub fn Guest.collect_written(edit self, edit log: DirtyLog, edit dirty: PageSet) -> Size {
+  spec writes = max(old @registers.writes_done - old @writes_collected, 0)
+  claim @has_logged_nothing()
+  claim if (old @memory).has_logged_pair_with(control.state_page) {
+    dirty.has(control.state_page)
+      and dirty.count()
+        <= (old dirty).count() + control.pages_written_per_tick + @registers.job.most_pages(writes)
+  }
+
   by_job = log.collect(@registers.job, @writes_collected, @registers.writes_done, edit dirty)
   @writes_collected = @registers.writes_done
   by_job + @memory.collect_written(edit dirty)

@@ -17,8 +17,18 @@ pub data Link {
 // The sender can't tell the last two apart.
 pub type Fate = acknowledged | acknowledgment_lost | lost
 
+// Whether a message can be sent and acknowledged in this time. It has 64 bytes of header, and 4,104
+// for each page.
+pub spec fn Link.can_carry(self, pages: Int, time: Duration) -> Bool {
+  8 * (64 + 4104 * pages) <= (time.micros() - 2 * @latency.micros()) * @megabits
+}
+
 // The time from starting to send a message until its acknowledgment is back.
 pub fn Link.round_trip(self, pages: Size) -> Duration {
+  require pages <= 1 << 32  // Far more than any guest has.
+  claim never panics
+  claim @can_carry(pages, result) and not @can_carry(pages, result - 1us)
+
   (header_bits + pages * bits_per_page).ceil_div(@megabits) * 1us + @latency * 2
 }
 
@@ -26,6 +36,7 @@ pub fn Link.round_trip(self, pages: Size) -> Duration {
 pub fn Link.pages_within(self, time: Duration) -> Size {
   require 0s <= time <= 1s
   claim every pages in 1..1 << 32 { (pages <= result) == (@round_trip(pages) <= time) }
+  claim every pages: Size { pages == 0 or (pages <= result) == @can_carry(pages, time) }
 
   bits = (time - @latency * 2).micros() * @megabits - header_bits
   max(bits, 0) / bits_per_page

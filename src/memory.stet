@@ -22,10 +22,26 @@ pub spec fn Memory.has_logged_changes_since(self, earlier: Memory) -> Bool {
   }
 }
 
+pub spec fn Memory.has_logged_nothing(self) -> Bool {
+  every page: Size { not @written.has(page) }
+}
+
+// Whether the log has this page, and at most one other.
+pub spec fn Memory.has_logged_pair_with(self, page: Size) -> Bool {
+  @written.has(page) and every a: Size {
+    every b: Size {
+      if @written.has(a) and @written.has(b) and a != page and b != page { a == b }
+    }
+  }
+}
+
 pub inline fn Memory.load(self, page: Size, slot: Slot) -> u64 { @pages[page][slot] }
 
 pub inline fn Memory.store(edit self, page: Size, slot: Slot, value: u64) {
   claim @has_logged_changes_since(old self)
+  claim every other: Size {
+    @written.has(other) == (other == page or (old @written).has(other))
+  }
 
   @written.add(page)
   @pages[page][slot] = value
@@ -71,8 +87,23 @@ pub fn Memory.collect_written(edit self, edit dirty: PageSet) -> Size {
     dirty.has(page) == ((old dirty).has(page) or (old @written).has(page))
   }
 
+  claim @has_logged_nothing() and dirty.count() <= (old dirty).count() + result
+  claim every page: Size {
+    if (old self).has_logged_pair_with(page) { result <= 2 }
+  }
+
   var count = 0
-  for page in @written.list() {
+  pages = @written.list()
+  prove if pages.size > 2 {
+    pages[0] < pages[1] < pages[2]
+      and @written.has(pages[0])
+      and @written.has(pages[1])
+      and @written.has(pages[2])
+  }
+
+  for page in pages {
+    invariant dirty.count() <= (old dirty).count() + count
+
     dirty.add(page)
     count += 1
   }

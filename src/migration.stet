@@ -6,11 +6,12 @@
 import ./control
 import ./dirty_log { DirtyLog }
 import ./guest { Throttle }
+import ./job { more_writes_reach_more_pages }
 import ./link { Link }
 import ./page_set { Group, PageSet, group_pages }
 import ./plant { Plant, current_pages_make_an_exact_copy }
 import ./policy { Decision, Policy }
-import ./sweep { Sweep }
+import ./sweep { Batch, Sweep }
 
 const switch_time = 100us  // To suspend the guest, throw the selector and resume.
 
@@ -59,6 +60,16 @@ pub fn migrate(
     link.cut_at is not none
   }
 
+  // It's never given up on if it's sure to fit, or once a round has left few enough pages.
+  spec most_pages = (old plant).original.registers.most_pages_per_tick(old plant.tick, max_throttle)
+  claim (result is :tick_too_short(_))
+    == not fits_in_pause(link, plant.tick, control.pages_written_per_tick)
+  claim if result is :guest_too_busy(_) {
+    not fits_in_pause(link, plant.tick, most_pages) and every round in rounds[old rounds.size..] {
+      not fits_in_pause(link, plant.tick, round.left)
+    }
+  }
+
   capacity = link.pages_within(plant.tick - switch_time - 1us)
   if capacity < control.pages_written_per_tick {
     return :tick_too_short(pause_length(link, control.pages_written_per_tick))
@@ -75,6 +86,19 @@ pub fn migrate(
   loop {
     // This is why the last message is enough to make the copy exact.
     invariant is_up_to_date(plant, transfer.sweep.dirty)
+    invariant is_same_guest(plant, old plant)
+    invariant rounds.size >= old rounds.size
+    invariant policy.pause_capacity == capacity and policy.max_throttle == max_throttle
+
+    // This is why it only gives up on a guest that never fitted, and wasn't sure to.
+    invariant if is_sure_to_fit {
+      policy.throttle < max_throttle
+        or transfer.sweep.dirty.count() <= max(policy.smallest_left, capacity)
+    } else {
+      not policy.may_shorten and every round in rounds[old rounds.size..] {
+        not fits_in_pause(link, plant.tick, round.left)
+      }
+    }
 
     decreases policy.patience()
 
@@ -109,12 +133,30 @@ pub fn migrate(
 
 fn pause_length(link: Link, pages: Size) -> Duration { switch_time + link.round_trip(pages) }
 
+// The pause has to end before the next tick, and not on it.
+spec fn fits_in_pause(link: Link, tick: Duration, pages: Int) -> Bool {
+  link.can_carry(pages, tick - switch_time - 1us)
+}
+
 // What's true just after each tick: the original drives, and the spare has every page but these.
 spec fn is_up_to_date(plant: Plant, dirty: PageSet) -> Bool {
   plant.selector == :original
     and plant.paused_for == 0s
-    and plant.original.writes_collected == plant.original.registers.writes_done
-    and every page in 0..plant.page_count() { dirty.has(page) or plant.is_current(page) }
+    and plant.original.has_logged_nothing()
+    and dirty.has(control.state_page)
+    and lacks_only(plant, dirty)
+}
+
+// The state page is left out, since it's written at every tick.
+spec fn lacks_only(plant: Plant, dirty: PageSet) -> Bool {
+  every page in 0..plant.page_count() {
+    page == control.state_page or dirty.has(page) or plant.is_current(page)
+  }
+}
+
+spec fn is_same_guest(plant: Plant, earlier: Plant) -> Bool {
+  (now, then) = (plant.original.registers, earlier.original.registers)
+  now.job == then.job and now.rate == then.rate and plant.tick == earlier.tick
 }
 
 type Transfer { link: Link, log: DirtyLog, sweep: Sweep, now: Duration = 0s }
@@ -135,31 +177,90 @@ fn Transfer.copy_round(
     @link.cut_at is not none
   }
 
-  claim plant.selector == :original and plant.tick == old plant.tick and @link == old @link
+  claim plant.selector == :original and is_same_guest(plant, old plant) and @link == old @link
+
+  // If the link keeps up with the guest, the backlog never grows, and a skipped page shrinks it.
+  spec most_pages = (old plant).original.registers.most_pages_per_tick(old plant.tick, throttle)
+  claim if result is not none and most_pages <= @link.pages_within(plant.tick) {
+    @sweep.dirty.count() <= max((old @sweep.dirty).count() - Int(skips_state_page), most_pages)
+  }
 
   batch_limit = @link.pages_within(plant.tick)
   var sent = 0, written = 0, ticks = 0
   loop {
-    invariant is_up_to_date(plant, @sweep.dirty) and plant.tick == old plant.tick
+    invariant is_up_to_date(plant, @sweep.dirty)
+    invariant is_same_guest(plant, old plant)
+    invariant if most_pages <= batch_limit {
+      @sweep.dirty.count() <= max((old @sweep.dirty).count(), most_pages)
+    }
 
     decreases @sweep.dirty.words.size * group_pages - @sweep.cursor
 
-    // The next tick writes this page again, and so puts it back.
-    if skips_state_page {
-      @sweep.dirty.remove_group(Group { number: 0, bits: 1 << control.state_page })
-    }
-
-    batch = @sweep.take_batch(batch_limit)
-    if @link.fate(@now, batch.size) is not :acknowledged { return none }
-    copy_pages(edit plant, batch.groups)
-
-    plant.advance(throttle)
-    @now += plant.tick
+    batch = @send_batch(edit plant, batch_limit, skips_state_page) else return none
     sent += batch.size
-    written += plant.collect_written(edit @log, edit @sweep.dirty)
+    written += @run_tick(edit plant, throttle)
     ticks += 1
     if batch.ends_round { return (sent, written.ceil_div(ticks)) }
   }
+}
+
+// Returns none if the batch wasn't acknowledged.
+fn Transfer.send_batch(
+  edit self,
+  edit plant: Plant,
+  limit: Size,
+  skips_state_page: Bool,
+) -> Batch? {
+  proved require is_up_to_date(plant, @sweep.dirty) and limit > 0
+  claim terminates
+  claim identical(plant.original, old plant.original) and plant.tick == old plant.tick
+  claim plant.selector == :original and plant.paused_for == 0s and @link == old @link
+  claim @sweep.dirty.words.size == (old @sweep.dirty).words.size
+  claim if result is some(batch) {
+    lacks_only(plant, @sweep.dirty)
+      and @sweep.dirty.count() == max((old @sweep.dirty).count() - Int(skips_state_page) - limit, 0)
+      and (batch.ends_round
+        or old @sweep.cursor < @sweep.cursor <= @sweep.dirty.words.size * group_pages)
+  } else {
+    @link.cut_at is not none
+  }
+
+  // The next tick writes this page again, and so puts it back.
+  if skips_state_page {
+    @sweep.dirty.remove_group(Group { number: 0, bits: 1 << control.state_page })
+  }
+
+  prove @sweep.dirty.count() == (old @sweep.dirty).count() - Int(skips_state_page)
+  prove lacks_only(plant, @sweep.dirty)
+
+  batch = @sweep.take_batch(limit)
+  if @link.fate(@now, batch.size) is not :acknowledged { return none }
+  copy_pages(edit plant, batch.groups)
+  batch
+}
+
+// Runs the guest up to just after the next tick, and returns how many pages it wrote.
+fn Transfer.run_tick(edit self, edit plant: Plant, throttle: Throttle) -> Size {
+  spec most_pages = (old plant).original.registers.most_pages_per_tick(old plant.tick, throttle)
+  proved require plant.selector == :original and plant.paused_for == 0s
+  proved require plant.original.has_logged_nothing() and lacks_only(plant, @sweep.dirty)
+  claim terminates
+  claim is_up_to_date(plant, @sweep.dirty) and is_same_guest(plant, old plant)
+  claim @sweep.dirty.count() <= (old @sweep.dirty).count() + most_pages
+  claim @sweep.dirty.words.size == (old @sweep.dirty).words.size
+  claim @sweep.cursor == old @sweep.cursor and @link == old @link
+
+  plant.advance(throttle)
+  @now += plant.tick
+
+  spec registers = plant.original.registers
+  spec writes = registers.writes_done - plant.original.writes_collected
+  proof more_writes_reach_more_pages(
+    registers.job,
+    writes,
+    registers.most_writes(plant.tick, throttle),
+  )
+  plant.collect_written(edit @log, edit @sweep.dirty)
 }
 
 // Pauses the guest and sends the rest. The original waits only until the acknowledgment is due, so
@@ -167,7 +268,7 @@ fn Transfer.copy_round(
 fn Transfer.finish(self, edit plant: Plant, left: Size) -> Outcome {
   proved require is_up_to_date(plant, @sweep.dirty)
   proved require left == @sweep.dirty.count()
-  proved require pause_length(@link, left) < plant.tick
+  proved require fits_in_pause(@link, plant.tick, left)
   claim if result is :handed_over(_) { plant.has_exact_copy() }
   claim (plant.selector == :spare) == (result is :handed_over(_))
   claim if result is :handed_over(pause) | :link_failed_in_pause(pause) {

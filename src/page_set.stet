@@ -18,6 +18,8 @@ pub data PageSet { words: List<u64> }
 
 // An empty set, with room for this many pages.
 pub fn PageSet.empty(page_count: Size) -> PageSet {
+  claim result.count() == 0
+
   PageSet { words: List.filled(page_count.ceil_div(group_pages), u64(0)) }
 }
 
@@ -35,6 +37,7 @@ pub spec fn PageSet.has_grown_from(self, earlier: PageSet) -> Bool {
 pub inline fn PageSet.add(edit self, page: Size) {
   claim @words.size == (old @words).size
   claim every other: Size { @has(other) == ((old self).has(other) or other == page) }
+  claim @count() <= (old self).count() + 1
 
   @words[page / group_pages] |= u64(1) << (page % group_pages)
 }
@@ -42,10 +45,12 @@ pub inline fn PageSet.add(edit self, page: Size) {
 pub fn PageSet.add_range(edit self, from: Size, to: Size) {
   claim @words.size == (old @words).size
   claim every page: Size { @has(page) == ((old self).has(page) or from <= page < to) }
+  claim @count() <= (old self).count() + max(to - from, 0)
 
   var at = from
   while at < to {
     invariant from <= at <= max(from, to)
+    invariant @count() <= (old self).count() + at - from
 
     number = at / group_pages
     end = min(to - number * group_pages, group_pages)
@@ -57,6 +62,7 @@ pub fn PageSet.add_range(edit self, from: Size, to: Size) {
 inline fn bits_between(from: Size, to: Size) -> u64 {
   require from < to <= group_pages
   claim every k in 0..64 { has_bit(result, k) == (from <= k < to) }
+  claim result.count_ones() == to - from
 
   (u64.max_value() <<% from) & (u64.max_value() >> (group_pages - to))
 }
@@ -64,13 +70,16 @@ inline fn bits_between(from: Size, to: Size) -> u64 {
 inline fn PageSet.add_group(edit self, group: Group) {
   claim @words.size == (old @words).size
   claim every page: Size { @has(page) == ((old self).has(page) or group.has(page)) }
+  claim @count() <= (old self).count() + group.bits.count_ones()
 
+  proof if group.number < @words.size { ones_in_either(@words[group.number], group.bits) }
   @words[group.number] |= group.bits
 }
 
 pub inline fn PageSet.remove_group(edit self, group: Group) {
   claim @words.size == (old @words).size
   claim every page: Size { @has(page) == ((old self).has(page) and not group.has(page)) }
+  claim @count() == (old self).count() - ((old @words)[group.number] & group.bits).count_ones()
 
   @words[group.number] &= ~group.bits
 }
@@ -79,11 +88,30 @@ pub simd fn PageSet.add_all(edit self, other: PageSet) {
   require other.words.size == @words.size
   claim @words.size == (old @words).size
   claim every page: Size { @has(page) == ((old self).has(page) or other.has(page)) }
+  claim @count() <= (old self).count() + other.count()
 
-  for number, bits in other.words { @words[number] |= bits }
+  for number, bits in other.words {
+    invariant @count() <= (old self).count() + other.words[..number].sum(word => word.count_ones())
+
+    proof ones_in_either(@words[number], bits)
+    @words[number] |= bits
+  }
 }
 
 pub simd fn PageSet.count(self) -> Size { @words.sum(bits => bits.count_ones()) }
+
+proof fn ones_in_either(a: u64, b: u64) {
+  claim (a | b).count_ones() <= a.count_ones() + b.count_ones()
+}
+
+pub proof fn no_pages_count_zero(set: PageSet) {
+  require every page: Size { not set.has(page) }
+  claim set.count() == 0
+
+  prove every number, bits in set.words { bits == 0 } by {
+    prove not set.has(number * group_pages + bits.trailing_zeros())
+  }
+}
 
 // The set's pages from `page` on, in the first group that has any.
 pub fn PageSet.first_group_from(self, page: Size) -> Group? {
@@ -91,6 +119,13 @@ pub fn PageSet.first_group_from(self, page: Size) -> Group? {
     group.bits != 0
       and page / group_pages <= group.number < @words.size
       and (group.number > page / group_pages or group.bits.trailing_zeros() >= page % group_pages)
+  }
+
+  claim if result is some(group) {
+    (group.bits & ~@words[group.number]) == 0
+      and every other in page..(group.number + 1) * group_pages { @has(other) == group.has(other) }
+  } else {
+    every other: Size { other < page or not @has(other) }
   }
 
   first = page / group_pages

@@ -61,6 +61,13 @@ pub fn Plant.advance(edit self, throttle: Throttle) {
 
   claim @original.memory.has_logged_changes_since(old @original.memory)
   claim @paused_for == 0s and @tick == old @tick
+  claim if @selector == :original
+      and (old @original).has_logged_nothing()
+      and old @paused_for == 0s {
+    writes = @original.registers.writes_done - @original.writes_collected
+    0 <= writes <= @original.registers.most_writes(@tick, throttle)
+      and @original.memory.has_logged_pair_with(control.state_page)
+  }
 
   edit guest = if @selector == :original { @original } else { @spare }
   guest.work(@tick - @paused_for, throttle)

@@ -17,9 +17,9 @@ pub type Policy {
   pub readonly pause_capacity: Size,  // The most pages that can cross during a pause.
   pub readonly max_throttle: Throttle,
   pub readonly throttle: Throttle = 0,
-  smallest_left: Size,  // Since the throttle last changed.
+  pub readonly smallest_left: Size,  // Since the throttle last changed.
   retries_left: Retries = max_retries,
-  may_shorten: Bool,
+  pub readonly may_shorten: Bool,
 }
   claim @throttle <= @max_throttle
 
@@ -48,7 +48,11 @@ pub spec fn Policy.patience(self) -> Int {
 // `left` is how many pages are dirty now, and `working_set` is how many the guest writes in a tick.
 pub fn Policy.decide(edit self, left: Size, working_set: Size) -> Decision {
   claim (result is :pause | :shorten) == (left <= @pause_capacity)
-  claim if result is :give_up { @throttle == @max_throttle }
+  claim if result is :give_up { @throttle == @max_throttle and (old self).is_retrying() }
+  claim if result is :retry | :give_up { left >= @smallest_left == old @smallest_left }
+  claim if result is :copy_again | :throttle { @smallest_left == left }
+  claim if result is :shorten { old @may_shorten }
+  claim if @may_shorten { old @may_shorten }
   claim if result is not :pause | :give_up { @patience() < (old self).patience() }
   claim if result is :throttle { @throttle > old @throttle } else { @throttle == old @throttle }
   claim @pause_capacity == old @pause_capacity and @max_throttle == old @max_throttle

@@ -2,12 +2,13 @@
 //
 // A round is one pass of the cursor. A page that's written while it's still ahead of the cursor is
 // sent only once, and a hot page can't be sent twice before a cold one has had its turn.
-import ./page_set { Group, PageSet, group_pages, pages_in_all }
+import ./page_set { Group, PageSet, group_pages, no_pages_count_zero, pages_in_all }
 
 pub data Sweep { dirty: PageSet, cursor: Size = 0 }
 
 pub fn Sweep.over_all(page_count: Size) -> Sweep {
   claim every page in 0..page_count { result.dirty.has(page) }
+  claim result.dirty.count() <= page_count
 
   var dirty = PageSet.empty(page_count)
   dirty.add_range(0, page_count)
@@ -22,6 +23,11 @@ pub data Batch { groups: List<Group> = [], size: Size = 0, ends_round: Bool = fa
 pub fn Sweep.take_batch(edit self, limit: Size) -> Batch {
   claim result.size <= limit and result.size == pages_in_all(result.groups)
   claim @dirty.words.size == (old @dirty).words.size
+
+  // The link is never left with room while a page is waiting.
+  claim result.size == min(limit, (old @dirty).count())
+  claim @dirty.count() == (old @dirty).count() - result.size
+
   claim if limit > 0 and not result.ends_round {
     old @cursor < @cursor <= @dirty.words.size * group_pages
   }
@@ -40,6 +46,7 @@ pub fn Sweep.take_batch(edit self, limit: Size) -> Batch {
     @take_ahead(limit, edit batch)
   }
 
+  proof if batch.size < limit { no_pages_count_zero(@dirty) }
   batch
 }
 
@@ -49,8 +56,14 @@ fn Sweep.take_ahead(edit self, limit: Size, edit batch: Batch) {
   claim batch.size <= max(limit, old batch.size)
   claim batch.size - pages_in_all(batch.groups) == old batch.size - pages_in_all(old batch.groups)
   claim @cursor == old @cursor or old @cursor < @cursor <= @dirty.words.size * group_pages
+  claim @dirty.count() + batch.size == (old @dirty).count() + old batch.size
   claim if @cursor == old @cursor and old batch.size < limit {
     @dirty.first_group_from(@cursor) is none
+  }
+
+  claim if batch.size < limit {
+    @dirty.first_group_from(@cursor) is none
+      and every page: Size { page < old @cursor or not @dirty.has(page) }
   }
 
   claim every page: Size {
@@ -60,11 +73,22 @@ fn Sweep.take_ahead(edit self, limit: Size, edit batch: Batch) {
   }
 
   while batch.size < limit and @dirty.first_group_from(@cursor) is some(ahead) {
+    invariant @dirty.count() + batch.size == (old @dirty).count() + old batch.size
+    invariant if batch.size < limit {
+      every page in old @cursor..@cursor { not @dirty.has(page) }
+    }
+
     group = Group { ..ahead, bits: lowest_bits(ahead.bits, limit - batch.size) }
+    spec from = @cursor
     @dirty.remove_group(group)
     batch.groups.push(group)
     batch.size += group.bits.count_ones()
     @cursor = group.number * group_pages + group.bits.bit_width()
+    prove if batch.size < limit { group == ahead }
+    prove @cursor <= (group.number + 1) * group_pages
+    prove if batch.size < limit {
+      every page in from..@cursor { not @dirty.has(page) }
+    }
   }
 }
 
@@ -72,6 +96,7 @@ fn Sweep.take_ahead(edit self, limit: Size, edit batch: Batch) {
 fn lowest_bits(bits: u64, count: Size) -> u64 {
   claim if bits != 0 and count > 0 { bits.trailing_zeros() < result.bit_width() }
   claim (result & ~bits) == 0 and result.count_ones() == min(bits.count_ones(), count)
+  claim if bits.count_ones() <= count { result == bits }
 
   if bits.count_ones() <= count { return bits }
 
