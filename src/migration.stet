@@ -8,7 +8,7 @@ import ./dirty_log { DirtyLog }
 import ./guest { Throttle }
 import ./job { more_writes_reach_more_pages }
 import ./link { Link }
-import ./page_set { Group, PageSet, group_pages }
+import ./page_set { Group, PageSet, group_pages, pages_in_all }
 import ./plant { Plant, current_pages_make_an_exact_copy }
 import ./policy { Decision, Policy }
 import ./sweep { Batch, Sweep }
@@ -50,6 +50,22 @@ pub fn migrate(
     pause.length == plant.paused_for and pause.length < plant.tick
   }
 
+  // The pause begins when it's said to, and lasts just as long as its pages take. Those are the
+  // pages that were copied in it, unless the link lost them.
+  claim if result is :handed_over(pause) | :link_failed_in_pause(pause) {
+    pause.began_at == plant.tick * (plant.received.size - old plant.received.size)
+      and is_timed_by_link(pause, link)
+      and (pause.pages == pages_in_all(plant.copied)
+        or (result is :link_failed_in_pause(_) and plant.copied.is_empty()))
+  }
+
+  // No tick has more pages than the link can carry in it, or a throttle above the limit.
+  claim before Plant.advance(ticking, throttle) {
+    link.can_carry(pages_in_all(ticking.copied), ticking.tick) and throttle <= max_throttle
+  }
+
+  claim every round in rounds[old rounds.size..] { round.throttle <= max_throttle }
+
   // A guest is handed over only if the link lasted until the spare's last acknowledgment was back,
   // and a sound link is never blamed.
   claim if result is :handed_over(pause) and link.cut_at is some(cut_at) {
@@ -79,7 +95,13 @@ pub fn migrate(
   is_sure_to_fit =
     plant.original.registers.most_pages_per_tick(plant.tick, max_throttle) <= capacity
   var policy = Policy.new(page_count, capacity, max_throttle, may_shorten: is_sure_to_fit)
-  var transfer = Transfer { link, log: DirtyLog.new(page_count), sweep: Sweep.over_all(page_count) }
+  var transfer = Transfer {
+    link,
+    log: DirtyLog.new(page_count),
+    sweep: Sweep.over_all(page_count),
+    ticks_before: plant.received.size,
+  }
+
   var number = 0
   plant.prepare_spare()
 
@@ -88,6 +110,8 @@ pub fn migrate(
     invariant is_up_to_date(plant, transfer.sweep.dirty)
     invariant is_same_guest(plant, old plant)
     invariant rounds.size >= old rounds.size
+    invariant every round in rounds[old rounds.size..] { round.throttle <= max_throttle }
+    invariant transfer.ticks_before == old plant.received.size
     invariant policy.pause_capacity == capacity and policy.max_throttle == max_throttle
 
     // This is why it only gives up on a guest that never fitted, and wasn't sure to.
@@ -108,13 +132,13 @@ pub fn migrate(
     // Such a guest only stalls if it writes a whole batch in each tick, so one page more will do.
     skips_state_page = is_sure_to_fit and policy.is_retrying()
     (sent, working_set) = transfer.copy_round(edit plant, throttle, skips_state_page)
-      else return :link_failed_in_round(number, transfer.now)
+      else return :link_failed_in_round(number, transfer.now(plant))
 
     left = transfer.sweep.dirty.count()
     round = Round {
       number,
       throttle,
-      ended_at: transfer.now,
+      ended_at: transfer.now(plant),
       sent,
       left,
       working_set,
@@ -138,10 +162,16 @@ spec fn fits_in_pause(link: Link, tick: Duration, pages: Int) -> Bool {
   link.can_carry(pages, tick - switch_time - 1us)
 }
 
+spec fn is_timed_by_link(pause: Pause, link: Link) -> Bool {
+  time = pause.length - switch_time
+  link.can_carry(pause.pages, time) and not link.can_carry(pause.pages, time - 1us)
+}
+
 // What's true just after each tick: the original drives, and the spare has every page but these.
 spec fn is_up_to_date(plant: Plant, dirty: PageSet) -> Bool {
   plant.selector == :original
     and plant.paused_for == 0s
+    and plant.copied.is_empty()
     and plant.original.has_logged_nothing()
     and dirty.has(control.state_page)
     and lacks_only(plant, dirty)
@@ -159,7 +189,11 @@ spec fn is_same_guest(plant: Plant, earlier: Plant) -> Bool {
   now.job == then.job and now.rate == then.rate and plant.tick == earlier.tick
 }
 
-type Transfer { link: Link, log: DirtyLog, sweep: Sweep, now: Duration = 0s }
+type Transfer { link: Link, log: DirtyLog, sweep: Sweep, ticks_before: Size }
+
+fn Transfer.now(self, plant: Plant) -> Duration {
+  plant.tick * (plant.received.size - @ticks_before)
+}
 
 // Returns the pages sent and the working set, or none if the link failed.
 fn Transfer.copy_round(
@@ -179,6 +213,11 @@ fn Transfer.copy_round(
 
   claim plant.selector == :original and is_same_guest(plant, old plant) and @link == old @link
 
+  claim @ticks_before == old @ticks_before
+  claim before Plant.advance(ticking, applied) {
+    (old @link).can_carry(pages_in_all(ticking.copied), ticking.tick) and applied == throttle
+  }
+
   // If the link keeps up with the guest, the backlog never grows, and a skipped page shrinks it.
   spec most_pages = (old plant).original.registers.most_pages_per_tick(old plant.tick, throttle)
   claim if result is not none and most_pages <= @link.pages_within(plant.tick) {
@@ -190,6 +229,7 @@ fn Transfer.copy_round(
   loop {
     invariant is_up_to_date(plant, @sweep.dirty)
     invariant is_same_guest(plant, old plant)
+    invariant @ticks_before == old @ticks_before
     invariant if most_pages <= batch_limit {
       @sweep.dirty.count() <= max((old @sweep.dirty).count(), most_pages)
     }
@@ -216,8 +256,10 @@ fn Transfer.send_batch(
   claim identical(plant.original, old plant.original) and plant.tick == old plant.tick
   claim plant.selector == :original and plant.paused_for == 0s and @link == old @link
   claim @sweep.dirty.words.size == (old @sweep.dirty).words.size
+  claim @ticks_before == old @ticks_before
   claim if result is some(batch) {
     lacks_only(plant, @sweep.dirty)
+      and pages_in_all(plant.copied) == batch.size <= limit
       and @sweep.dirty.count() == max((old @sweep.dirty).count() - Int(skips_state_page) - limit, 0)
       and (batch.ends_round
         or old @sweep.cursor < @sweep.cursor <= @sweep.dirty.words.size * group_pages)
@@ -234,7 +276,7 @@ fn Transfer.send_batch(
   prove lacks_only(plant, @sweep.dirty)
 
   batch = @sweep.take_batch(limit)
-  if @link.fate(@now, batch.size) is not :acknowledged { return none }
+  if @link.fate(@now(plant), batch.size) is not :acknowledged { return none }
   copy_pages(edit plant, batch.groups)
   batch
 }
@@ -249,9 +291,9 @@ fn Transfer.run_tick(edit self, edit plant: Plant, throttle: Throttle) -> Size {
   claim @sweep.dirty.count() <= (old @sweep.dirty).count() + most_pages
   claim @sweep.dirty.words.size == (old @sweep.dirty).words.size
   claim @sweep.cursor == old @sweep.cursor and @link == old @link
+  claim @ticks_before == old @ticks_before
 
   plant.advance(throttle)
-  @now += plant.tick
 
   spec registers = plant.original.registers
   spec writes = registers.writes_done - plant.original.writes_collected
@@ -273,6 +315,10 @@ fn Transfer.finish(self, edit plant: Plant, left: Size) -> Outcome {
   claim (plant.selector == :spare) == (result is :handed_over(_))
   claim if result is :handed_over(pause) | :link_failed_in_pause(pause) {
     pause.length == plant.paused_for
+      and pause.began_at == @now(plant)
+      and is_timed_by_link(pause, @link)
+      and (pause.pages == pages_in_all(plant.copied)
+        or (result is :link_failed_in_pause(_) and plant.copied.is_empty()))
   }
 
   claim if result is :handed_over(pause) and @link.cut_at is some(cut_at) {
@@ -282,11 +328,11 @@ fn Transfer.finish(self, edit plant: Plant, left: Size) -> Outcome {
   claim result is :handed_over(_)
     or (result is :link_failed_in_pause(_) and @link.cut_at is not none)
 
-  pause = Pause { began_at: @now, length: pause_length(@link, left), pages: left }
+  pause = Pause { began_at: @now(plant), length: pause_length(@link, left), pages: left }
 
   plant.pause(pause.length)
 
-  fate = @link.fate(@now, left)
+  fate = @link.fate(@now(plant), left)
   if fate is not :lost {
     copy_pages(edit plant, @sweep.dirty.groups())
     plant.copy_registers()
@@ -300,6 +346,7 @@ fn Transfer.finish(self, edit plant: Plant, left: Size) -> Outcome {
 
 fn copy_pages(edit plant: Plant, groups: [Group]) {
   proved require plant.selector == :original
+  claim plant.copied == old plant.copied + groups
   claim every page in 0..plant.page_count() {
     plant.is_current(page) == ((old plant).is_current(page) or groups.any(group => group.has(page)))
   }

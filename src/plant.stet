@@ -24,8 +24,16 @@ pub type Plant {
   pub readonly journal: Journal,  // The copies of the job's pages.
   pub readonly selector: Machine = :original,
   pub readonly received: List<Received> = [],  // What the furnace was told, at each tick so far.
-  pub readonly paused_for: Duration = 0s,      // How long the guest has been paused since the tick.
+  pub readonly paused_for: Duration = 0s,  // How long the guest has been paused since the tick.
+  pub readonly copied: ProofOnly<List<Group>> = proof_only([]),  // Since the tick.
 }
+  // No page reaches the spare without being noted in `copied`.
+  claim every method except [advance, run_for, prepare_spare, copy_group] {
+    @copied == old @copied
+      and @journal == old @journal
+      and @spare.memory.pages == old @spare.memory.pages
+  }
+
   // A pause never reaches the next tick.
   claim 0s <= @paused_for < @tick
 
@@ -60,7 +68,7 @@ pub fn Plant.advance(edit self, throttle: Throttle) {
   claim if @selector == :spare { identical(@original, old @original) }
 
   claim @original.memory.has_logged_changes_since(old @original.memory)
-  claim @paused_for == 0s and @tick == old @tick
+  claim @paused_for == 0s and @tick == old @tick and @copied.is_empty() and @journal == old @journal
   claim if @selector == :original
       and (old @original).has_logged_nothing()
       and old @paused_for == 0s {
@@ -75,6 +83,7 @@ pub fn Plant.advance(edit self, throttle: Throttle) {
   @furnace.obey(command, @tick)
   @received.push(Received { from: @selector, command })
   @paused_for = 0s
+  @copied = proof_only([])
 }
 
 // Runs at full speed until the first tick that's at least this far off.
@@ -96,6 +105,7 @@ pub fn Plant.prepare_spare(edit self) {
 
   @spare = Guest {}
   @journal = Journal.new(@page_count())
+  @copied = proof_only([])
   @original.forget_written()
 }
 
@@ -108,6 +118,7 @@ pub fn Plant.collect_written(edit self, edit log: DirtyLog, edit dirty: PageSet)
 pub fn Plant.copy_group(edit self, group: Group) {
   proved require @selector == :original
 
+  @copied = proof_only(@copied + [group])
   @journal.add(group, @original.registers.writes_done)
   for page in 0..control.page_count {
     if group.has(page) { @spare.memory.receive(page, @original.memory.pages[page]) }
