@@ -3,7 +3,7 @@
 // All that it knows is in the first pages of memory, so a migration that lost one of them would
 // change the furnace's commands.
 import ./furnace { Command, Power, Reading, Tick, full_power }
-import ./memory { Memory, Slot, words_per_page }
+import ./memory { Memory, Page, Slot, words_per_page }
 
 // The recipe is written once, at boot.
 const recipe_page = 0
@@ -35,6 +35,12 @@ pub fn boot(edit memory: Memory, tick: Tick) {
 }
 
 pub fn step(edit memory: Memory, reading: Reading) -> Command {
+  // What it commands and remembers depends on nothing but its own pages and the reading.
+  claim if memory.pages.size == page_count {
+    result == command_for((old memory).pages, reading)
+      and memory.pages == pages_after((old memory).pages, reading)
+  }
+
   claim memory.has_logged_changes_since(old memory)
   claim if (old memory).has_logged_nothing() { memory.has_logged_pair_with(state_page) }
 
@@ -63,6 +69,44 @@ pub fn step(edit memory: Memory, reading: Reading) -> Command {
     burner: saturate(6000 + error / 2 + integral / integral_per_power - rise),
     feeder: saturate(5000 - reading.level_microns),
   }
+}
+
+// These three state the control law in exact arithmetic, with an answer for any contents of memory.
+pub spec fn command_for(pages: [Page], reading: Reading) -> Command {
+  require pages.size == page_count
+
+  error = Int.wrap(pages[recipe_page][target_slot]) - reading.millidegrees
+  tick_micros = Int.wrap(pages[recipe_page][tick_micros_slot])
+  ticks_in_second = if tick_micros == 0 { 0 } else { 1_000_000 / tick_micros }
+  earlier = Int.wrap(pages[state_page][ticks_slot]) - ticks_in_second
+  at = max(earlier, 0) % history_size
+  past = Int.wrap(pages[history_page + at / words_per_page][at % words_per_page])
+  rise = if earlier < 0 { 0 } else { reading.millidegrees - past }
+
+  burner = 6000 + error / 2 + integral_after(pages, reading) / integral_per_power - rise
+  feeder = 5000 - reading.level_microns
+  Command { burner: max(0, min(burner, full_power)), feeder: max(0, min(feeder, full_power)) }
+}
+
+spec fn integral_after(pages: [Page], reading: Reading) -> Int {
+  require pages.size == page_count
+
+  error = Int.wrap(pages[recipe_page][target_slot]) - reading.millidegrees
+  growth = error * Int.wrap(pages[recipe_page][tick_micros_slot])
+  max(-max_integral, min(Int.wrap(pages[state_page][integral_slot]) + growth, max_integral))
+}
+
+pub spec fn pages_after(pages: [Page], reading: Reading) -> [Page] {
+  require pages.size == page_count
+  claim result.size == page_count
+
+  ticks = pages[state_page][ticks_slot]
+  at = Int(ticks % history_size)
+  var after = pages
+  after[history_page + at / words_per_page][at % words_per_page] = u64.wrap(reading.millidegrees)
+  after[state_page][ticks_slot] = ticks +% 1
+  after[state_page][integral_slot] = u64.wrap(integral_after(pages, reading))
+  after
 }
 
 fn history_place(tick_number: Size) -> (Size, Slot) {

@@ -44,6 +44,7 @@ pub fn migrate(
 ) -> Outcome {
   require plant.selector == :original, plant.paused_for == 0s
   claim terminates
+  claim identical(plant.start, old plant.start) and plant.tick == old plant.tick
   claim if result is :handed_over(_) { plant.has_exact_copy() }
   claim (plant.selector == :spare) == (result is :handed_over(_))
   claim if result is :handed_over(pause) | :link_failed_in_pause(pause) {
@@ -186,7 +187,10 @@ spec fn lacks_only(plant: Plant, dirty: PageSet) -> Bool {
 
 spec fn is_same_guest(plant: Plant, earlier: Plant) -> Bool {
   (now, then) = (plant.original.registers, earlier.original.registers)
-  now.job == then.job and now.rate == then.rate and plant.tick == earlier.tick
+  now.job == then.job
+    and now.rate == then.rate
+    and plant.tick == earlier.tick
+    and identical(plant.start, earlier.start)
 }
 
 type Transfer { link: Link, log: DirtyLog, sweep: Sweep, ticks_before: Size }

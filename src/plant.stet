@@ -2,12 +2,14 @@
 //
 // The furnace's selector switch sends the tick to one machine, and takes commands from only that
 // one. It has its own wiring, so it works whatever happens to the link between the machines.
+import ./closed_loop { ClosedLoop }
 import ./control
 import ./dirty_log { DirtyLog }
 import ./furnace { Command, Furnace, Tick }
 import ./guest { Guest, Throttle }
 import ./job { other_writes_change_nothing }
 import ./journal { Journal, no_copy_is_later }
+import ./memory { Page }
 import ./page_set { Group, PageSet }
 import ./replay
 
@@ -26,7 +28,19 @@ pub type Plant {
   pub readonly received: List<Received> = [],  // What the furnace was told, at each tick so far.
   pub readonly paused_for: Duration = 0s,  // How long the guest has been paused since the tick.
   pub readonly copied: ProofOnly<List<Group>> = proof_only([]),  // Since the tick.
+  pub readonly start: ProofOnly<ClosedLoop>,
 }
+  // The furnace gets the commands that the control loop would give with nothing else going on.
+  claim follows_loop(@received, @start, @tick)
+  claim is_loop_after(
+    @start,
+    @received.size,
+    @tick,
+    @furnace,
+    if @selector == :original { @original.memory.pages } else { @spare.memory.pages },
+  )
+  claim every method { identical(@start, old @start) and @tick == old @tick }
+
   // No page reaches the spare without being noted in `copied`.
   claim every method except [advance, run_for, prepare_spare, copy_group] {
     @copied == old @copied
@@ -48,11 +62,27 @@ pub type Plant {
     }
   }
 
+pub spec fn follows_loop(received: [Received], start: ClosedLoop, tick: Tick) -> Bool {
+  every at, entry in received { entry.command == start.after(at, tick).command() }
+}
+
+spec fn is_loop_after(
+  start: ClosedLoop,
+  ticks: Size,
+  tick: Tick,
+  furnace: Furnace,
+  pages: [Page],
+) -> Bool {
+  now = start.after(ticks, tick)
+  identical(now.furnace, furnace) and now.pages == pages
+}
+
 pub fn Plant.new(take original: Guest, take furnace: Furnace, tick: Tick) -> Plant {
   proved require original.registers.writes_done == 0
   proved require original.memory.pages.size == control.page_count
 
-  Plant { tick, furnace, journal: Journal.new(original.registers.job.page_count), original }
+  start: ProofOnly<ClosedLoop> = proof_only(ClosedLoop { furnace, pages: original.memory.pages })
+  Plant { start, tick, furnace, journal: Journal.new(original.registers.job.page_count), original }
 }
 
 // Runs the selected machine's background job up to the next tick, and then its control loop.

@@ -4,7 +4,7 @@ import ./guest { Guest, Throttle }
 import ./job { Job, PageCount, Rate, Workload }
 import ./link { Link }
 import ./migration { Outcome, Round, migrate }
-import ./plant { Plant, Received }
+import ./plant { Plant, Received, follows_loop }
 
 pub data Scenario {
   pages: PageCount,
@@ -28,7 +28,6 @@ pub data Summary {
   writes_without_migration: Size,
 }
 
-// Panics if the copy or the commands are wrong, since only a bug could do that.
 pub fn Scenario.run(self) -> Summary {
   var rounds = List<Round>()
   migrated = @run_with_migration(edit rounds)
@@ -36,9 +35,8 @@ pub fn Scenario.run(self) -> Summary {
   // Only the control loop's memory can affect a command, so this run's writes aren't replayed.
   var unmoved = @boot()
   for _ in migrated.received { unmoved.advance(0) }
-  if first_different_command(migrated.received, unmoved.received) is some(tick) {
-    panic("the migration changed the furnace's command at tick {tick}")
-  }
+  changed_at = first_different_command(migrated.received, unmoved.received)
+  check(changed_at is none, "the migration changed a command to the furnace")
 
   Summary {
     rounds,
@@ -59,6 +57,8 @@ fn Scenario.boot(self) -> Plant {
 data Migrated { outcome: Outcome, received: List<Received>, glass_celsius: F64, writes: Size }
 
 fn Scenario.run_with_migration(self, edit rounds: List<Round>) -> Migrated {
+  claim follows_loop(result.received, @boot().start, @tick)
+
   var plant = @boot()
   plant.run_for(@before)
   outcome = migrate(edit plant, @link, @max_throttle, edit rounds)
@@ -90,6 +90,7 @@ fn check(holds: Bool, problem: Str) {
 
 fn first_different_command(a: [Received], b: [Received]) -> Size? {
   require a.size == b.size
+  claim (result is none) == every tick, entry in a { entry.command == b[tick].command }
 
   for tick, entry in a {
     if entry.command != b[tick].command { return tick }
