@@ -34,6 +34,8 @@ pub fn DirtyLog.collect(edit self, job: Job, from: Size, to: Size, edit dirty: P
 
   var count = 0
   for at, page in @pages {
+    // Without this, the proof only just passes.
+    invariant every number in from..from + at { dirty.has(job.page_of(number)) }
     invariant dirty.count() <= (old dirty).count() + at
 
     count += Int(not @seen.has(page))
