@@ -85,7 +85,6 @@ inline fn add_up(keys: ProofOnly<List<Int>>, edit counts: [u32]) {
   claim every k in 0..counts.size { counts[k] == count_below(keys, k, keys.size) }
 
   for at in 1..counts.size {
-    invariant counts.size == (old counts).size
     invariant every k in 0..counts.size {
       counts[k] == if k < at { count_below(keys, k, keys.size) } else { (old counts)[k] }
     }

@@ -93,11 +93,6 @@ pub fn Job.most_pages(self, writes: Size) -> Size {
   min((writes - 1).ceil_div(@records_per_page()) + 1, @ring_pages())
 }
 
-pub proof fn more_writes_reach_more_pages(job: Job, fewer: Size, more: Size) {
-  require fewer <= more
-  claim job.most_pages(fewer) <= job.most_pages(more)
-}
-
 // Whether each write's salt picks its record. If not, the writes go round and round a ring.
 pub inline fn Job.is_scattered(self) -> Bool { @workload is :database | :flood }
 

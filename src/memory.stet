@@ -93,17 +93,8 @@ pub fn Memory.collect_written(edit self, edit dirty: PageSet) -> Size {
   }
 
   var count = 0
-  pages = @written.list()
-  prove if pages.size > 2 {
-    pages[0] < pages[1] < pages[2]
-      and @written.has(pages[0])
-      and @written.has(pages[1])
-      and @written.has(pages[2])
-  }
 
-  for page in pages {
-    invariant dirty.count() <= (old dirty).count() + count
-
+  for page in @written.list() {
     dirty.add(page)
     count += 1
   }

@@ -6,7 +6,6 @@
 import ./control
 import ./dirty_log { DirtyLog }
 import ./guest { Throttle }
-import ./job { more_writes_reach_more_pages }
 import ./link { Link }
 import ./page_set { Group, PageSet, group_pages, pages_in_all }
 import ./plant { Plant, current_pages_make_an_exact_copy }
@@ -109,11 +108,7 @@ pub fn migrate(
   loop {
     // This is why the last message is enough to make the copy exact.
     invariant is_up_to_date(plant, transfer.sweep.dirty)
-    invariant is_same_guest(plant, old plant)
-    invariant rounds.size >= old rounds.size
     invariant every round in rounds[old rounds.size..] { round.throttle <= max_throttle }
-    invariant transfer.ticks_before == old plant.received.size
-    invariant policy.pause_capacity == capacity and policy.max_throttle == max_throttle
 
     // This is why it only gives up on a guest that never fitted, and wasn't sure to.
     invariant if is_sure_to_fit {
@@ -231,9 +226,8 @@ fn Transfer.copy_round(
   batch_limit = @link.pages_within(plant.tick)
   var sent = 0, written = 0, ticks = 0
   loop {
+    // The spare has every page that isn't dirty.
     invariant is_up_to_date(plant, @sweep.dirty)
-    invariant is_same_guest(plant, old plant)
-    invariant @ticks_before == old @ticks_before
     invariant if most_pages <= batch_limit {
       @sweep.dirty.count() <= max((old @sweep.dirty).count(), most_pages)
     }
@@ -277,7 +271,6 @@ fn Transfer.send_batch(
   }
 
   prove @sweep.dirty.count() == (old @sweep.dirty).count() - Int(skips_state_page)
-  prove lacks_only(plant, @sweep.dirty)
 
   batch = @sweep.take_batch(limit)
   if @link.fate(@now(plant), batch.size) is not :acknowledged { return none }
@@ -298,14 +291,6 @@ fn Transfer.run_tick(edit self, edit plant: Plant, throttle: Throttle) -> Size {
   claim @ticks_before == old @ticks_before
 
   plant.advance(throttle)
-
-  spec registers = plant.original.registers
-  spec writes = registers.writes_done - plant.original.writes_collected
-  proof more_writes_reach_more_pages(
-    registers.job,
-    writes,
-    registers.most_writes(plant.tick, throttle),
-  )
   plant.collect_written(edit @log, edit @sweep.dirty)
 }
 

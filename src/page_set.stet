@@ -72,7 +72,6 @@ inline fn PageSet.add_group(edit self, group: Group) {
   claim every page: Size { @has(page) == ((old self).has(page) or group.has(page)) }
   claim @count() <= (old self).count() + group.bits.count_ones()
 
-  proof if group.number < @words.size { ones_in_either(@words[group.number], group.bits) }
   @words[group.number] |= group.bits
 }
 

@@ -191,11 +191,9 @@ pub proof fn current_pages_make_an_exact_copy(plant: Plant) {
 
   claim plant.has_exact_copy()
 
-  prove every page in 0..control.page_count { plant.is_current(page) }
   prove every page in control.page_count..plant.page_count() {
     replay.is_alike(registers.job, plant.journal, registers.writes_done, page)
   } by {
-    prove plant.is_current(page)
     no_copy_is_later(plant.journal, page, registers.writes_done)
     if plant.journal.last_copy(page) is some(copied) {
       other_writes_change_nothing(registers.job, page, copied, registers.writes_done)

@@ -186,8 +186,8 @@ inline fn Stage.run_region<W: Writer>(
   end = ((region + 1) * @region_pages).clamp(control.page_count, job.page_count)
   var pair = PagePair { original: blank, spare: blank }, differing = 0
   for page in first..end {
+    // The count so far is the one that making each write and copy in turn would give.
     invariant differing == count_unlike(job, journal, @span.to, first, page)
-    invariant every later in page..end { writer.can_write(@span, later) }
     invariant kept.size
       == if @span.from > 0 { end - first } else if @keeps_pages { page - first } else { 0 }
     invariant every at, held in kept {
@@ -222,11 +222,7 @@ inline fn PagePair.differs(self) -> Bool {
   claim result == not every slot in 0..words_per_page { @original[slot] == @spare[slot] }
 
   var changed_bits: u64 = 0
-  for slot in 0..words_per_page {
-    invariant (changed_bits == 0) == every done in 0..slot { @original[done] == @spare[done] }
-
-    changed_bits |= @original[slot] ^ @spare[slot]
-  }
+  for slot in 0..words_per_page { changed_bits |= @original[slot] ^ @spare[slot] }
 
   changed_bits != 0
 }

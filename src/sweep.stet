@@ -79,16 +79,10 @@ fn Sweep.take_ahead(edit self, limit: Size, edit batch: Batch) {
     }
 
     group = Group { ..ahead, bits: lowest_bits(ahead.bits, limit - batch.size) }
-    spec from = @cursor
     @dirty.remove_group(group)
     batch.groups.push(group)
     batch.size += group.bits.count_ones()
     @cursor = group.number * group_pages + group.bits.bit_width()
-    prove if batch.size < limit { group == ahead }
-    prove @cursor <= (group.number + 1) * group_pages
-    prove if batch.size < limit {
-      every page in from..@cursor { not @dirty.has(page) }
-    }
   }
 }
 

@@ -98,7 +98,6 @@ pub fn WriteIndex.new(job: Job, from: Size, to: Size) -> WriteIndex {
   var offsets = List.filled(to - from, u16(0))
   var starts = List.filled((to - from).ceil_div(block_writes), [u32(0); max_regions + 1])
   parallel.each_index(starts.size, block => {
-    invariant offsets.size == to - from and starts.size == (to - from).ceil_div(block_writes)
     invariant every done in 0..block {
       is_sorted_block(
         job,
@@ -132,6 +131,7 @@ fn sort_block(job: Job, first: Size, region_bits: RegionBits, edit offsets: [u16
   spec places = range_list(0, regions.size)
   proof start_placing(regions, ranks, starts, places, offsets)
   for at, rank in ranks {
+    // The writes so far are in their regions' runs, in order.
     invariant has_placed(regions, places, at, starts, offsets)
 
     proof place_next(regions, ranks, starts, places, offsets, at)
@@ -154,14 +154,12 @@ simd fn find_regions(job: Job, first: Size, count: Size, region_bits: RegionBits
   var regions = List<u8>(), buffer = [u32(0); 1024]
   regions.reserve(count)
   for at in 0..count by buffer.size {
-    invariant regions.size == min(at, count)
     invariant every i, region in regions { region == job.page_of(first + i) >> region_bits }
 
     edit pages = buffer[..min(count - at, buffer.size)]
     job.find_pages(first + at, edit pages)
     for k, page in pages {
       invariant regions.size == at + k
-      invariant every i, region in regions { region == job.page_of(first + i) >> region_bits }
 
       regions.push(u8(page >> region_bits))
     }
@@ -201,14 +199,13 @@ pub simd fn WriteIndex.sort_region(self, region: Size) -> RegionWrites {
 
   spec first_page = region * @region_pages()
   prove every at, write in in_order { pages[at] == @job.page_of(from + write) & in_region }
-  prove every at, write in in_order { pages[at] == @job.page_of(from + write) - first_page } by {
-    split_page(@job.page_of(from + write), region, @region_bits)
-  }
+  prove every at, write in in_order { pages[at] == @job.page_of(from + write) - first_page }
 
   var writes = List.filled(pages.size, u32(0)), starts = List.filled(@region_pages() + 1, u32(0))
   ranks = counting_sort.rank(pages, edit starts)
   proof start_placing(pages, ranks, starts, in_order, writes)
   for at, rank in ranks {
+    // The writes so far are in their pages' runs, in order.
     invariant has_placed(pages, in_order, at, starts, writes)
 
     proof place_next(pages, ranks, starts, in_order, writes, at)
@@ -255,21 +252,9 @@ inline fn WriteIndex.writes_to(self, region: Size) -> List<u32> {
       for line in 0..coming.size.ceil_div(32) { coming.prefetch(line * 32) }
     }
 
-    spec earlier = writes
     first = u32(block * block_writes)
     offsets = @offsets_in(block, region)
     push_all(edit writes, first, offsets)
-    proof join_lists(
-      @job,
-      @from,
-      first,
-      block_of(@offsets, block).size,
-      region,
-      @region_bits,
-      earlier,
-      offsets,
-      writes,
-    )
   }
 
   writes

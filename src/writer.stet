@@ -72,7 +72,6 @@ pub CameraWriter is Writer {
       stir_page(edit words, @salts[..laps])
       spec last = @next + (laps - 1) * lap
       proof camera_laps(job, page, @next, @salts[..laps])
-      proof whole_laps(@next, laps, lap)
       @next += laps * lap
       proof camera_waits(job, page, @next, last + 1, min(@next, until))
     }
@@ -118,8 +117,6 @@ pub HistorianWriter is Writer {
   inline fn turn_to(edit self, span: Span, page: Size) {
     @arrival = @first_lap + (page - control.page_count) * 8
     @record = (span.from - @arrival).clamp(0, 8)
-    spec lap = span.job.ring_pages() * 8
-    proof whole_laps((page - control.page_count) * 8, span.from / lap, lap)
   }
 
   inline fn write(edit self, span: Span, page: Size, done: Size, until: Size, edit words: Page) {
@@ -138,7 +135,6 @@ pub HistorianWriter is Writer {
         return
       }
 
-      proof whole_laps(@arrival, 1, lap)
       (@arrival, @record) = (@arrival + lap, 0)
     }
 
@@ -220,7 +216,6 @@ pub ScatteredWriter is Writer {
     spec var reached = done
     while @at < writes.size and writes[@at] < until - span.from {
       invariant done <= reached <= until and job.is_page_after(reached, page, words)
-      invariant @is_at(span, page, reached)
 
       spec number = span.from + writes[@at]
       proof scattered_waits(span, page, writes, @at, reached, number)

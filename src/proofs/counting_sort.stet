@@ -38,14 +38,6 @@ pub proof fn place_next(
   prove starts[keys[at]] + ranks[at] < starts[keys[at] + 1]
   prove every k in 0..starts.size {
     if k <= keys[at] { starts[k] <= starts[keys[at]] }
-  } by {
-    runs_are_in_order(keys, k, keys[at], keys.size)
-  }
-
-  prove every k in 0..starts.size {
-    if k > keys[at] { starts[k] >= starts[keys[at] + 1] }
-  } by {
-    runs_are_in_order(keys, keys[at] + 1, k, keys.size)
   }
 }
 
@@ -53,11 +45,6 @@ proof fn runs_adjoin(keys: [Int], key: Int, end: Int) {
   require 0 <= end <= keys.size
   claim count_below(keys, key, end)
     == count_below(keys, key - 1, end) + places_of(keys, key - 1, end).size
-}
-
-proof fn runs_are_in_order(keys: [Int], low: Int, high: Int, end: Int) {
-  require 0 <= end <= keys.size, low <= high
-  claim count_below(keys, low, end) <= count_below(keys, high, end)
 }
 
 proof fn places_only_grow(keys: [Int], key: Int, from: Int, to: Int) {

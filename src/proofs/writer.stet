@@ -1,16 +1,6 @@
 // Lemmas about which of the job's writes go to a page.
 part of writer
 
-proof fn whole_laps(number: Int, laps: Int, lap: Int) {
-  require number >= 0, laps >= 0, lap > 0
-  claim (number + laps * lap) % lap == number % lap
-}
-
-proof fn within_a_lap(earlier: Int, later: Int, lap: Int) {
-  require 0 <= earlier < later < earlier + lap
-  claim earlier % lap != later % lap
-}
-
 // Nothing happens to a page in the lap before its next write, nor ever if it's outside the ring.
 proof fn camera_waits(job: Job, page: Size, next: Int, from: Size, to: Size) {
   spec lap = job.ring_pages()
@@ -21,10 +11,6 @@ proof fn camera_waits(job: Job, page: Size, next: Int, from: Size, to: Size) {
 
   claim every slot in 0..words_per_page {
     job.word_after(to, page, slot) == job.word_after(from, page, slot)
-  }
-
-  prove every number in from..to { job.page_of(number) != page } by {
-    if place < lap { within_a_lap(number, next, lap) }
   }
 
   other_writes_change_nothing(job, page, from, to)
@@ -45,7 +31,6 @@ proof fn camera_laps(job: Job, page: Size, next: Size, salts: [u64]) {
       == stirred_by_all(job.word_after(next, page, slot), salts, slot)
   }
 
-  whole_laps(next, salts.size - 1, lap)
   if salts.size > 1 {
     camera_laps(job, page, next, salts[..salts.size - 1])
     camera_waits(job, page, last, last - lap + 1, last)
@@ -79,12 +64,6 @@ proof fn historian_waits(job: Job, page: Size, arrival: Int, from: Size, to: Siz
     job.word_after(to, page, slot) == job.word_after(from, page, slot)
   }
 
-  prove every number in from..to { job.page_of(number) != page } by {
-    historian_place(job, number)
-    in_lap(number, -(number % lap % 8), lap)
-    within_a_lap(number - number % lap % 8, arrival, lap)
-  }
-
   other_writes_change_nothing(job, page, from, to)
 }
 
@@ -101,10 +80,7 @@ proof fn historian_catches_up(job: Job, page: Size, arrival: Size, done: Size) {
   }
 
   if done <= arrival { historian_waits(job, page, arrival, done, arrival) }
-  if done >= arrival + 8 {
-    whole_laps(arrival, 1, lap)
-    historian_waits(job, page, arrival + lap, arrival + 8, done)
-  }
+  if done >= arrival + 8 { historian_waits(job, page, arrival + lap, arrival + 8, done) }
 }
 
 // Nothing happens to a page between two of the writes that are listed for it.
@@ -117,10 +93,6 @@ proof fn scattered_waits(span: Span, page: Size, writes: [Int], at: Size, from: 
 
   claim every slot in 0..words_per_page {
     span.job.word_after(to, page, slot) == span.job.word_after(from, page, slot)
-  }
-
-  prove every number in from..to { span.job.page_of(number) != page } by {
-    prove not writes.has(number - span.from)
   }
 
   other_writes_change_nothing(span.job, page, from, to)
