@@ -67,14 +67,10 @@ pub fn migrate(
   claim every round in rounds[old rounds.size..] { round.throttle <= max_throttle }
 
   // A guest is handed over only if the link lasted until the spare's last acknowledgment was back,
-  // and a sound link is never blamed.
-  claim if result is :handed_over(pause) and link.cut_at is some(cut_at) {
-    pause.began_at + (pause.length - switch_time) < cut_at
-  }
-
-  claim if result is :link_failed_in_round(_, _) | :link_failed_in_pause(_) {
-    link.cut_at is not none
-  }
+  // and a link is never blamed for a failure that's still to come.
+  claim if result is :handed_over(pause) { not is_cut_by(link, acknowledged_at(pause)) }
+  claim if result is :link_failed_in_round(_, sent_at) { is_cut_by(link, sent_at + plant.tick) }
+  claim if result is :link_failed_in_pause(pause) { is_cut_by(link, acknowledged_at(pause)) }
 
   // It's never given up on if it's sure to fit, or once a round has left few enough pages.
   spec most_pages = (old plant).original.registers.most_pages_per_tick(old plant.tick, max_throttle)
@@ -158,6 +154,13 @@ spec fn fits_in_pause(link: Link, tick: Duration, pages: Int) -> Bool {
   link.can_carry(pages, tick - switch_time - 1us)
 }
 
+spec fn is_cut_by(link: Link, time: Duration) -> Bool {
+  link.cut_at is some(cut_at) and cut_at <= time
+}
+
+// When the spare's last acknowledgment is due.
+spec fn acknowledged_at(pause: Pause) -> Duration { pause.began_at + (pause.length - switch_time) }
+
 spec fn is_timed_by_link(pause: Pause, link: Link) -> Bool {
   time = pause.length - switch_time
   link.can_carry(pause.pages, time) and not link.can_carry(pause.pages, time - 1us)
@@ -207,7 +210,7 @@ fn Transfer.copy_round(
   claim if result is not none {
     is_up_to_date(plant, @sweep.dirty)
   } else {
-    @link.cut_at is not none
+    is_cut_by(@link, @now(plant) + plant.tick)
   }
 
   claim plant.selector == :original and is_same_guest(plant, old plant) and @link == old @link
@@ -249,7 +252,8 @@ fn Transfer.send_batch(
   limit: Size,
   skips_state_page: Bool,
 ) -> Batch? {
-  proved require is_up_to_date(plant, @sweep.dirty) and limit > 0
+  proved require is_up_to_date(plant, @sweep.dirty)
+  proved require limit > 0 and @link.can_carry(limit, plant.tick)
   claim terminates
   claim identical(plant.original, old plant.original) and plant.tick == old plant.tick
   claim plant.selector == :original and plant.paused_for == 0s and @link == old @link
@@ -262,7 +266,7 @@ fn Transfer.send_batch(
       and (batch.ends_round
         or old @sweep.cursor < @sweep.cursor <= @sweep.dirty.words.size * group_pages)
   } else {
-    @link.cut_at is not none
+    is_cut_by(@link, @now(plant) + plant.tick)
   }
 
   // The next tick writes this page again, and so puts it back.
@@ -310,12 +314,9 @@ fn Transfer.finish(self, edit plant: Plant, left: Size) -> Outcome {
         or (result is :link_failed_in_pause(_) and plant.copied.is_empty()))
   }
 
-  claim if result is :handed_over(pause) and @link.cut_at is some(cut_at) {
-    pause.began_at + (pause.length - switch_time) < cut_at
-  }
-
+  claim if result is :handed_over(pause) { not is_cut_by(@link, acknowledged_at(pause)) }
   claim result is :handed_over(_)
-    or (result is :link_failed_in_pause(_) and @link.cut_at is not none)
+    or (result is :link_failed_in_pause(pause) and is_cut_by(@link, acknowledged_at(pause)))
 
   pause = Pause { began_at: @now(plant), length: pause_length(@link, left), pages: left }
 
