@@ -47,19 +47,33 @@ The job's writes after the migration, and in the run with no migration, are coun
 Most runs need a few MiB. `database` and `flood` need two bytes or more for each write, and once their writes outnumber memory's words, they hold both memories whole. The journal takes about 0.05% of the guest's size, and more with each round.
 
 ## What's proved
-These hold for any guest, link and tick, barring a panic.
-- At handover, the spare's registers and control pages equal the original's, and each of the job's pages was sent after the last write to it. That the replay then gives equal bytes is checked on every run.
-- The furnace gets one command at each tick, from the selected machine, while the other machine stands still. Once the spare has driven it, the original never does again.
-- The pause is shorter than a tick, even if the link fails during it. The formula for how long a message takes is only tested.
-- There's no handover unless the link lasted until the last acknowledgment was back, and with no handover the original stays selected. A sound link is never reported as failed.
-- The background job never changes the control loop's memory.
+These hold for any guest, link and tick, barring a panic. Most are claims on `migrate` (src/migration.stet) and `Plant` (src/plant.stet).
+
+**The copy**
+- At handover, the spare's registers and every word of its memory equal the original's.
+- The replay gives each page, on both machines, the words that making every write and copy in turn would. It misses none, and repeats or reorders none. The proof stops at one write: which record it picks, and what it mixes in, are only tested.
+
+**The furnace**
+- It gets the same commands as with no migration, however hard the guest is throttled and however the migration ends. That they're good commands is only tested.
+- It gets one command at each tick, from the selected machine, while the other machine stands still. Once the spare has driven it, the original never does again.
+
+**The pause and the link**
+- The pause begins at a tick and is shorter than one, even if the link fails during it. Its length is 100us plus the link's time for the pages that it reports. Just that many were copied in it, or none if the link lost them.
+- No tick copies more pages than the link can carry in it. No throttle, applied or reported, is above `--max-throttle`.
+- There's no handover unless the link lasted until the last acknowledgment was back, and with no handover the original stays selected. A link is only reported as failed if it was cut by the time that the original stopped waiting.
+
+**How it ends**
 - Every migration ends.
+- Over a sound link it ends in a handover, if the most pages that the guest can write in a tick, at the highest throttle, fit in a pause. That's at most the control loop's two and one for each write. The lower count that's used for `historian` and `camera` is proved to be enough, and only tested not to be more than they need.
+- Over a sound link, it also ends in a handover if any round leaves few enough pages for a pause.
+
+The proofs stop at the simulation's results. Reading the options and wording the report are only tested, and so is that a run doesn't panic.
 
 ## What's checked on every run
-The command compares the two machines, word for word, as they were at handover. It then runs the furnace again with no migration, and compares every command. It panics if anything differs.
+The command compares the two machines, word for word, as they were at handover. It then runs the furnace again with no migration, and compares every command. It panics if anything differs. Both comparisons are proved to pass, so they only guard against a fault in the compiler or the computer.
 
 ## What's only tested
-- The furnace gets the same commands as with no migration, for generated workloads, links and failures.
-- The report's numbers, and every byte of both memories when the migration ends, equal those of a plain version that makes each write and copy as it happens (src/plain.tests).
-- A guest does move if the link is sound and its throttled writes fit in a pause with a page to spare.
-- The working set, the forecast, how hard to throttle and `--max-throttle`, the furnace's physics, the options and the report.
+- The report's numbers, and every byte of both memories when the migration ends, equal those of a plain version that makes each write and copy as it happens (test/plain.stet). The tests try that on generated guests of up to about 600 pages, and test/real_size.stet on each workload at 65,536.
+- The working set, the forecast, each round's count of pages sent, how hard to throttle, and that the throttle is lifted afterward.
+- The furnace's physics, and that the controller holds its temperature.
+- The speed, though test/run.sh only notices a run that takes over a minute.

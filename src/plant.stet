@@ -28,7 +28,7 @@ pub type Plant {
   pub readonly received: List<Received> = [],  // What the furnace was told, at each tick so far.
   pub readonly paused_for: Duration = 0s,  // How long the guest has been paused since the tick.
   pub readonly copied: ProofOnly<List<Group>> = proof_only([]),  // Since the tick.
-  pub readonly start: ProofOnly<ClosedLoop>,
+  pub readonly start: ProofOnly<ClosedLoop>,  // As it was before the first tick.
 }
   // The furnace gets the commands that the control loop would give with nothing else going on.
   claim follows_loop(@received, @start, @tick)
