@@ -67,13 +67,13 @@ These hold for any guest, link and tick, barring a panic. Most are claims on `mi
 - Over a sound link it ends in a handover, if the most pages that the guest can write in a tick, at the highest throttle, fit in a pause. That's at most the control loop's two and one for each write. The lower count that's used for `historian` and `camera` is proved to be enough, and only tested not to be more than they need.
 - Over a sound link, it also ends in a handover if any round leaves few enough pages for a pause.
 
-The proofs stop at the simulation's results. Reading the options and wording the report are only tested, and so is that a run doesn't panic.
+The proofs stop at what `migrate` is given and returns, and at the two comparisons below. Passing it the options and making the report from its results are only tested, and so is that a run doesn't panic.
 
 ## What's checked on every run
 The command compares the two machines, word for word, as they were at handover. It then runs the furnace again with no migration, and compares every command. It panics if anything differs. Both comparisons are proved to pass, so they only guard against a fault in the compiler or the computer.
 
 ## What's only tested
 - The report's numbers, and every byte of both memories when the migration ends, equal those of a plain version that makes each write and copy as it happens (test/plain.stet). The tests try that on generated guests of up to about 600 pages, and test/real_size.stet on each workload at 65,536.
-- The working set, the forecast, each round's count of pages sent, how hard to throttle, and that the throttle is lifted afterward.
+- The working set, the forecast, each round's count of pages sent, how hard to throttle, how many writes that leaves the job, and that the throttle is lifted afterward.
 - The furnace's physics, and that the controller holds its temperature.
 - The speed, though test/run.sh only notices a run that takes over a minute.

@@ -65,6 +65,7 @@ pub fn migrate(
   }
 
   claim every round in rounds[old rounds.size..] { round.throttle <= max_throttle }
+  claim if result is :guest_too_busy(round) { round.throttle == max_throttle }
 
   // A guest is handed over only if the link lasted until the spare's last acknowledgment was back,
   // and a link is never blamed for a failure that's still to come.
