@@ -65,6 +65,11 @@ pub fn count_differing_pages(job: Job, writes: Size, journal: Journal) -> Size {
   claim (result == 0)
     == every page in control.page_count..job.page_count { is_alike(job, journal, writes, page) }
 
+  // Both memories are only held whole once the writes outnumber their words.
+  claim before run(_, _, _, _, keeps_pages) {
+    if keeps_pages { writes > job.page_count * words_per_page }
+  }
+
   if not job.is_scattered() or writes <= stage_size(job, words_per_page) {
     return run(job, writes, journal, writes, keeps_pages: false).differing
   }
