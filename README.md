@@ -44,7 +44,7 @@ The rounds only need to know which pages are written, and the background job's w
 
 The job's writes after the migration, and in the run with no migration, are counted but not made, since nothing reads them.
 
-Most runs need a few MiB. `database` and `flood` need two bytes or more for each write, and once their writes outnumber memory's words, they hold both memories whole. The journal takes about 0.05% of the guest's size, and more with each round.
+Most runs need a few MiB. `database` and `flood` need two bytes or more for each write, and once their writes outnumber memory's words, they hold both memories whole. Short of that, but past two billion writes, each core also holds up to 1/64 of the guest's size. The journal takes about 0.05% of the guest's size, and more with each round. Each tick takes about 35 bytes.
 
 ## What's proved
 These hold for any guest, link and tick, barring a panic. Most are claims on `migrate` (src/migration.stet) and `Plant` (src/plant.stet).
@@ -76,4 +76,4 @@ The command compares the two machines, word for word, as they were at handover. 
 - The report's numbers, and every byte of both memories when the migration ends, equal those of a plain version that makes each write and copy as it happens (test/plain.stet). The tests try that on generated guests of up to about 600 pages, and test/real_size.stet on each workload at 65,536.
 - The working set, the forecast, each round's count of pages sent, how hard to throttle, how many writes that leaves the job, and that the throttle is lifted afterward.
 - The furnace's physics, and that the controller holds its temperature.
-- The speed, though test/run.sh only notices a run that takes over a minute.
+- The speed, though test/run.sh only notices a run that takes over a minute, and the memory that a guest of 64 GiB takes (slow/large_guest.sh, which is run by hand).

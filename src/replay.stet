@@ -70,16 +70,74 @@ pub fn count_differing_pages(job: Job, writes: Size, journal: Journal) -> Size {
     if keeps_pages { writes > job.page_count * words_per_page }
   }
 
-  if not job.is_scattered() or writes <= stage_size(job, words_per_page) {
-    return run(job, writes, journal, writes, keeps_pages: false).differing
+  if job.is_scattered() and writes > max(job.page_count * words_per_page, min_stage_writes) {
+    // Indexing this many writes at once could take more room than keeping both memories whole does.
+    stage_writes =
+      (job.page_count * words_per_page / 8).clamp(min_stage_writes, write_index.max_writes)
+    return run(job, writes, journal, stage_writes, keeps_pages: true).differing
   }
 
-  // Indexing this many writes at once could take more room than keeping both memories whole does.
-  run(job, writes, journal, stage_size(job, words_per_page / 8), keeps_pages: true).differing
+  if job.is_scattered() and writes > write_index.max_writes {
+    return count_by_region(job, writes, journal, write_index.max_writes)
+  }
+
+  run(job, writes, journal, writes, keeps_pages: false).differing
 }
 
-fn stage_size(job: Job, writes_per_page: Size) -> Size {
-  (job.page_count * writes_per_page).clamp(min_stage_writes, write_index.max_writes)
+// Indexes every stage first, and then takes a region through them all, so that a core holds only
+// one region's pages at a time.
+fn count_by_region(job: Job, writes: Size, journal: Journal, stage_writes: Size) -> Size {
+  require writes > 0, stage_writes > 0
+  proved require job.is_scattered() and can_replay(job, writes, journal)
+  claim result == count_unlike(job, journal, writes, control.page_count, job.page_count)
+
+  indexes = List.filled_by(writes.ceil_div(stage_writes), stage => {
+    WriteIndex.new(job, stage * stage_writes, min((stage + 1) * stage_writes, writes))
+  })
+
+  region_pages = 1 << write_index.region_bits_for(job)
+  differing = parallel.filled_by(job.page_count.ceil_div(region_pages), region => {
+    run_stages(job, writes, journal, indexes, region)
+  })
+
+  proof regions_add_up(job, journal, writes, region_pages, differing)
+  differing.sum()
+}
+
+fn run_stages(
+  job: Job,
+  writes: Size,
+  journal: Journal,
+  indexes: [WriteIndex],
+  region: Size,
+) -> Size {
+  spec size = 1 << write_index.region_bits_for(job)
+  proved require journal.is_in_order(max_number) and are_in_turn(indexes, job, writes)
+  claim result == count_unlike(
+    job,
+    journal,
+    writes,
+    start_of(job, size, region),
+    start_of(job, size, region + 1),
+  )
+
+  var kept = List<PagePair>(), differing = 0
+  for at, index in indexes {
+    invariant if at == 0 {
+      kept.is_empty()
+    } else {
+      stage_of(indexes[at - 1]).has_finished(region, journal, kept, differing)
+    }
+
+    differing = stage_of(index).run_scattered(region, index, journal, edit kept)
+  }
+
+  differing
+}
+
+fn stage_of(index: WriteIndex) -> Stage {
+  span = Span { job: index.job, from: index.from, to: index.from + index.offsets.size }
+  Stage { span, region_pages: index.region_pages(), keeps_pages: true }
 }
 
 // The pages are listed by region, and only if they were to be kept.

@@ -30,6 +30,9 @@ fn expect_plain_bytes(job: Job, steps: Size, most_writes: Size) {
   for stage_writes in [writes, writes / 3 + 1] {
     replayed = run(job, writes, journal, stage_writes, keeps_pages: true)
     expect replayed.pages.flatten() == expected and replayed.differing == differing
+    if job.is_scattered() and writes > 0 {
+      expect count_by_region(job, writes, journal, stage_writes) == differing
+    }
   }
 }
 

@@ -43,6 +43,16 @@ spec fn Stage.has_finished(
     and (not @keeps_pages or holds_region(kept, job, journal, @span.to, size, region))
 }
 
+// Whether each index takes up where the one before left off, and together they have all the writes.
+spec fn are_in_turn(indexes: [WriteIndex], job: Job, writes: Size) -> Bool {
+  not indexes.is_empty() and indexes[0].from == 0 and every at, index in indexes {
+    next = if at + 1 < indexes.size { indexes[at + 1].from } else { writes }
+    index.job == job
+      and index.region_bits == write_index.region_bits_for(job)
+      and index.from < next == index.from + index.offsets.size
+  }
+}
+
 proof fn counts_join(
   job: Job,
   journal: Journal,
