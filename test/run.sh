@@ -37,3 +37,8 @@ expect 0 'equaled the original' --memory 4G
 
 # These writes are too many to replay in one stage.
 expect 0 'equaled the original' --memory 8M --workload flood --max-throttle 100
+
+# However long the guest has run, it's quick to find that it stays.
+expect 1 'own pages need a pause' --workload flood --before 10h --bandwidth 5
+expect 1 'the link failed in round 1' --workload flood --before 10h --cut-link-at 10ms
+expect 1 'Not moved: at a throttle of 99%' --workload flood --before 10h
