@@ -59,6 +59,9 @@ data Migrated { outcome: Outcome, received: List<Received>, glass_celsius: F64, 
 fn Scenario.run_with_migration(self, edit rounds: List<Round>) -> Migrated {
   claim follows_loop(result.received, @boot().start, @tick)
 
+  // The replay takes time for every write since boot, so only a handover is worth it.
+  claim before Plant.replay_and_compare(compared) { compared.selector == :spare }
+
   var plant = @boot()
   plant.run_for(@before)
   outcome = migrate(edit plant, @link, @max_throttle, edit rounds)
