@@ -29,10 +29,10 @@ It exits with 0 if the controller moved, 1 if the original carries on, and 2 for
 | Options | What happens | Real time |
 |-|-|-|
 | none | A database's 256 MiB move in four rounds, with no throttling | 5 ms |
-| `--workload flood` | Even 1% of its writes outrun the link, so it stays | 65 ms |
+| `--workload flood` | Even 1% of its writes outrun the link, so it stays | 15 ms |
 | `--workload flood --max-throttle 100` | The background job is stopped, and it moves | 60 ms |
-| `--cut-link-at 2.472s` | The link fails during the pause, and the original resumes in time | 5 ms |
-| `--bandwidth 5` | Not even the control loop's own pages fit in a pause | 4 ms |
+| `--cut-link-at 2.472s` | The link fails during the pause, and the original resumes in time | 1 ms |
+| `--bandwidth 5` | Not even the control loop's own pages fit in a pause | 1 ms |
 | `--memory 4G` | It moves in six rounds, and the run needs 7 MiB | 40 ms |
 
 The workloads are `idle`, `historian` (appends to a log), `database` (a few hot pages and many cold ones), `camera` (rewrites frame buffers) and `flood` (writes everywhere).
@@ -42,9 +42,9 @@ The rounds only need to know which pages are written, and the background job's w
 1. **The migration** runs tick by tick on a dirty log. The control loop's four pages are written and copied at once. For the job's pages, a journal notes which were sent, and after how many writes.
 2. **The replay** takes each of the job's pages through its history, on all cores. It boots the page, makes each write and each copy to the spare in their order, and compares the two. Then it drops the page, so neither memory is held whole.
 
-The job's writes after the migration, and in the run with no migration, are counted but not made, since nothing reads them.
+The replay is only run after a handover, and takes time for every write since the guest was booted. The job's writes after the handover, in a migration that fails, and in the run with no migration are counted but not made, since nothing reads them.
 
-Most runs need a few MiB. `database` and `flood` need two bytes or more for each write, and once their writes outnumber memory's words, they hold both memories whole. Short of that, but past two billion writes, each core also holds up to 1/64 of the guest's size. The journal takes about 0.05% of the guest's size, and more with each round. Each tick takes about 35 bytes.
+Most runs need a few MiB. To replay them, `database` and `flood` need two bytes or more for each write, and once their writes outnumber memory's words, they hold both memories whole. Short of that, but past two billion writes, each core also holds up to 1/64 of the guest's size. The journal takes about 0.05% of the guest's size, and more with each round. Each tick takes about 35 bytes.
 
 ## What's proved
 These hold for any guest, link and tick, barring a panic. Most are claims on `migrate` (src/migration.stet) and `Plant` (src/plant.stet).
@@ -70,7 +70,7 @@ These hold for any guest, link and tick, barring a panic. Most are claims on `mi
 The proofs stop at what `migrate` is given and returns, and at the two comparisons below. Passing it the options and making the report from its results are only tested, and so is that a run doesn't panic.
 
 ## What's checked on every run
-The command compares the two machines, word for word, as they were at handover. It then runs the furnace again with no migration, and compares every command. It panics if anything differs. Both comparisons are proved to pass, so they only guard against a fault in the compiler or the computer.
+If there's a handover, the command compares the two machines, word for word, as they were at that moment. However the migration ended, it then runs the furnace again with no migration, and compares every command. It panics if anything differs. Both comparisons are proved to pass, so they only guard against a fault in the compiler or the computer.
 
 ## What's only tested
 - The report's numbers, and every byte of both memories when the migration ends, equal those of a plain version that makes each write and copy as it happens (test/plain.stet). The tests try that on generated guests of up to about 600 pages, and test/real_size.stet on each workload at 65,536.
