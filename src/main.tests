@@ -91,3 +91,9 @@ test "an option that's out of range is refused, with exit code 2" with scenarios
     expect result.exit_code == 2 and result.stdout == "" and result.stderr.contains(option)
   })
 }
+
+test "an idle job is said to make no writes, whatever the rate" with scenarios {
+  with_tool(() => {
+    expect run_small("--workload idle --rate 500") == run_small("--workload idle")
+  })
+}
