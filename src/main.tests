@@ -97,3 +97,20 @@ test "an idle job is said to make no writes, whatever the rate" with scenarios {
     expect run_small("--workload idle --rate 500") == run_small("--workload idle")
   })
 }
+
+fn number_after(text: Str, words: Str) -> Int {
+  rest = text.cut_text(words).1 else panic("the report has these words")
+  rest.cut(' ').0.replace(",", "").to_int() else panic("a number follows them")
+}
+
+test "the rate that a report begins with accounts for the usual writes that it ends with" (
+  rate: u16,
+) with scenarios {
+  workload = each(Workload.all)
+  with_tool(() => {
+    stdout = run_small("--workload {workload} --rate {rate}").stdout
+    stated_rate = number_after(stdout, "Background job: {workload}, ")
+    milliseconds = number_after(stdout, "The furnace got ")
+    expect number_after(stdout, "of its usual ") == stated_rate * milliseconds / 1000
+  })
+}
