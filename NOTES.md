@@ -24,6 +24,7 @@
 - A pause is 100us to suspend and resume, plus the round trip of the last message. It has to end strictly before the next tick. A control step takes no virtual time.
 - Each tick's batch has to be acknowledged by the next tick, so latency lowers the link's throughput. One missing acknowledgment ends the migration, with no retry.
 - The throttle is lifted as soon as the migration ends, whichever machine has the guest. Background work that was lost to it or to the pause isn't made up.
+- An idle job makes no writes whatever `--rate` says, and its rate is reported as 0.
 - Reported times, and `--cut-link-at`, count from the start of the migration. `--before` and `--after` are rounded up to whole ticks.
 - Memory is from 64K to 1T in whole pages, a tick from 1ms to 1s, and latency at most 1s. If the computer refuses the memory that a run needs, the command exits with 102.
 - The same options always give the same report.

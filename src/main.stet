@@ -14,7 +14,7 @@ import ./simulation { Scenario }
 data Options {
   memory: MemorySize?,             // the guest's memory, such as 512K or 1G (default: 256M)
   workload: Workload = :database,  // the guest's background job
-  rate: Rate?,                     // its writes per second, in place of the workload's own
+  rate: Rate?,                     // its writes per second, in place of its own, unless it's idle
   tick: Tick = 10ms,               // the time between control ticks
   bandwidth: Megabits = 1000,      // the link's speed, in Mbit/s
   latency: Latency = 100us,        // the link's delay, each way
@@ -53,7 +53,7 @@ fn Options.scenario(self) -> Scenario {
   Scenario {
     pages: @memory?.pages else default_pages,
     workload: @workload,
-    rate: @rate else @workload.usual_rate,
+    rate: if @workload == :idle { 0 } else { @rate else @workload.usual_rate },
     seed: @seed,
     tick: @tick,
     link: Link { megabits: @bandwidth, latency: @latency, cut_at: @cut_link_at },
