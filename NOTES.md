@@ -3,7 +3,7 @@
 ## Open questions
 - **What is the moment of handover?** No message over a link that can fail can settle who drives. So the furnace has a selector switch, wired apart from the link, and it listens only to the machine that's selected. Handover is the original throwing that switch, once the spare has acknowledged the last message. A spare that has everything, but whose acknowledgment was lost, never drives.
 - **May throttling stop the background work altogether?** By default it doesn't: it takes away at most 99%, and a guest that's still too busy isn't moved. The operator can allow 100%.
-- **When "can" a pause fit?** A guest is *sure to fit* if the most pages that it can write in a tick, at the highest throttle allowed, cross in a pause. The migration works that out from the job's rate, as if the operator had declared it. A busier guest may still be lucky, and is moved as soon as a round leaves few enough pages, but it can be given up on when more tries would have worked.
+- **When "can" a pause fit?** A guest is *sure to fit* if the most pages that it can write in a tick, at the highest throttle allowed, cross in a pause. The migration works that out from the job's rate, as if the operator had declared it. A busier guest may still be lucky, and is moved as soon as a round leaves few enough pages, but it can be given up on when more tries would have worked. `--bandwidth 10 --rate 7500` is given up on, for example, though `--rate 9000` moves. Such guests are within a few percent of the link's limit at 100 Mbit/s and up, and within about a third at 10. More tries would move more of them, and keep the hopeless ones throttled for longer.
 - **Do the pages have to be copied in order of time?** The spec calls for copying memory in rounds. If the guest is handed over, every page that's reported as sent is really copied, with the bytes that it had then, but the background job's pages are done a page at a time once the rounds are over. No report can tell the difference. It relies on the job never reading one page to write another.
 - **Does a migration that fails have to copy its pages?** It notes which of the job's pages were sent and when, but doesn't work out their bytes, since nothing reads them afterward. No report can tell the difference. Copying them would take two minutes for each hour that a flood had run.
 

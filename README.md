@@ -65,7 +65,7 @@ These hold for any guest, link and tick, barring a panic. Most are claims on `mi
 **How it ends**
 - Every migration ends.
 - Over a sound link it ends in a handover, if the most pages that the guest can write in a tick, at the highest throttle, fit in a pause. That's at most the control loop's two and one for each write. The lower count that's used for `historian` and `camera` is proved to be enough, and only tested not to be more than they need.
-- Over a sound link, it also ends in a handover if any round leaves few enough pages for a pause.
+- Over a sound link, it also ends in a handover if any round reports few enough pages left for a pause. That this count isn't too high is only tested.
 
 The proofs stop at what `migrate` is given and returns, and at the two comparisons below. Passing it the options and making the report from its results are only tested, and so is that a run doesn't panic.
 
@@ -74,6 +74,6 @@ If there's a handover, the command compares the two machines, word for word, as 
 
 ## What's only tested
 - The report's numbers, and every byte of both memories when the migration ends, equal those of a plain version that makes each write and copy as it happens (test/plain.stet). The tests try that on generated guests of up to about 600 pages, and test/real_size.stet on each workload at 65,536.
-- The working set, the forecast, each round's count of pages sent, how hard to throttle, how many writes that leaves the job, and that the throttle is lifted afterward.
+- The working set, the forecast, each round's counts of pages sent and left, how hard to throttle, how many writes that leaves the job, and that the throttle is lifted afterward.
 - The furnace's physics, and that the controller holds its temperature.
 - The speed, though test/run.sh only notices a run that takes over a minute, and the memory that a guest of 64 GiB takes (slow/large_guest.sh, which is run by hand).
