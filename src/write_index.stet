@@ -154,6 +154,7 @@ simd fn find_regions(job: Job, first: Size, count: Size, region_bits: RegionBits
   var regions = List<u8>(), buffer = [u32(0); 1024]
   regions.reserve(count)
   for at in 0..count by buffer.size {
+    // Each write so far has the region of its page.
     invariant every i, region in regions { region == job.page_of(first + i) >> region_bits }
 
     edit pages = buffer[..min(count - at, buffer.size)]

@@ -25,7 +25,5 @@ proof fn narrow_to_page(
 
   prove every write in 0..count {
     if job.page_of(from + write) == first_page + key { picked.has(write) }
-  } by {
-    if in_order.find(write) is some(place) { prove places_of(keys, key, keys.size).has(place) }
   }
 }

@@ -95,5 +95,6 @@ proof fn scattered_waits(span: Span, page: Size, writes: [Int], at: Size, from: 
     span.job.word_after(to, page, slot) == span.job.word_after(from, page, slot)
   }
 
+  // None of the writes in between is to this page.
   other_writes_change_nothing(span.job, page, from, to)
 }
