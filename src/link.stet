@@ -1,6 +1,7 @@
 // The link from the original to the spare. It carries one message at a time, which is a batch of
 // pages, and the spare acknowledges each.
 import ./memory { page_bytes }
+import ./outages { Outages, any_touches }
 
 const header_bits = 64 * 8                  // The last message's header has the registers in it.
 const bits_per_page = (page_bytes + 8) * 8  // A page travels with its number.
@@ -12,6 +13,7 @@ pub data Link {
   megabits: Megabits,        // Per second, which is also bits per microsecond.
   latency: Latency,          // In each direction.
   cut_at: Duration? = none,  // Nothing arrives from this time on.
+  outages: Outages = Outages.new([]),
 }
 
 // The sender can't tell the last two apart.
@@ -42,9 +44,20 @@ pub fn Link.pages_within(self, time: Duration) -> Size {
   max(bits, 0) / bits_per_page
 }
 
+// Whether it's down at any moment from `first` to `last`, both included.
+pub spec fn Link.is_down_in(self, first: Duration, last: Duration) -> Bool {
+  (@cut_at is some(cut_at) and cut_at <= last) or any_touches(@outages.in_order, first, last)
+}
+
+fn Link.stays_up(self, first: Duration, last: Duration) -> Bool {
+  if @cut_at is some(cut_at) and cut_at <= last { return false }
+  not @outages.touch(first, last)
+}
+
 pub fn Link.fate(self, sent_at: Duration, pages: Size) -> Fate {
-  cut_at = @cut_at else return :acknowledged
+  claim (result is :acknowledged) == not @is_down_in(sent_at, sent_at + @round_trip(pages))
+
   acknowledged_at = sent_at + @round_trip(pages)
-  if acknowledged_at < cut_at { return :acknowledged }
-  if acknowledged_at - @latency < cut_at { :acknowledgment_lost } else { :lost }
+  if @stays_up(sent_at, acknowledged_at) { return :acknowledged }
+  if @stays_up(sent_at, acknowledged_at - @latency) { :acknowledgment_lost } else { :lost }
 }

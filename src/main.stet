@@ -6,6 +6,7 @@ import ./guest { Throttle }
 import ./job { PageCount, Rate, Workload, max_pages, min_pages }
 import ./link { Latency, Link, Megabits }
 import ./memory { page_bytes }
+import ./outages { Outage, Outages }
 import ./report
 import ./simulation { Scenario }
 
@@ -19,13 +20,16 @@ data Options {
   bandwidth: Megabits = 1000,      // the link's speed, in Mbit/s
   latency: Latency = 100us,        // the link's delay, each way
   cut_link_at: Duration?,          // make the link fail, this long into the migration
+  outages: List<Outage>,           // take it down for a while, as in 1s+500ms
   max_throttle: Throttle = 99,     // the most that the background job may be slowed, in percent
   before: Duration = 1s,           // how long the furnace runs before the migration
   after: Duration = 1s,            // how long it runs afterward
   seed: u64 = 1,                   // chooses memory's contents, the writes and the sensors' noise
 }
 
-Options is cli.Cli { memory as "--memory SIZE", workload as "--workload" }
+Options is cli.Cli {
+  memory as "--memory SIZE", workload as "--workload", outages as "--outage START+LENGTH"
+}
 
 const default_pages = (256 << 20) / page_bytes
 
@@ -56,7 +60,12 @@ fn Options.scenario(self) -> Scenario {
     rate: if @workload == :idle { 0 } else { @rate else @workload.usual_rate },
     seed: @seed,
     tick: @tick,
-    link: Link { megabits: @bandwidth, latency: @latency, cut_at: @cut_link_at },
+    link: Link {
+      megabits: @bandwidth,
+      latency: @latency,
+      cut_at: @cut_link_at,
+      outages: Outages.new(@outages),
+    },
     max_throttle: @max_throttle,
     before: @before,
     after: @after,

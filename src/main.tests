@@ -84,6 +84,9 @@ test "an option that's out of range is refused, with exit code 2" with scenarios
     ("--workload", "mining"),
     ("--before", "-1s"),
     ("--cut-link-at", "-1s"),
+    ("--outage", "1s+0s"),
+    ("--outage", "-1s+2s"),
+    ("--outage", "1s"),
   )
 
   with_tool(() => {
@@ -112,5 +115,19 @@ test "the rate that a report begins with accounts for the usual writes that it e
     stated_rate = number_after(stdout, "Background job: {workload}, ")
     milliseconds = number_after(stdout, "The furnace got ")
     expect number_after(stdout, "of its usual ") == stated_rate * milliseconds / 1000
+  })
+}
+
+test "an outage that touches no message goes unnoticed" with scenarios {
+  with_tool(() => {
+    result = run_command("--memory 64K --outage 1ms+9ms")
+    expect result.exit_code == 0 and result == run_command("--memory 64K")
+  })
+}
+
+test "with no wait, an outage ends the migration as a cut does" with scenarios {
+  with_tool(() => {
+    result = run_small("--outage 1s+1s --outage 3ms+1us")
+    expect result.exit_code == 1 and result == run_small("--cut-link-at 3ms")
   })
 }

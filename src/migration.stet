@@ -67,11 +67,14 @@ pub fn migrate(
   claim every round in rounds[old rounds.size..] { round.throttle <= max_throttle }
   claim if result is :guest_too_busy(round) { round.throttle == max_throttle }
 
-  // A guest is handed over only if the link lasted until the spare's last acknowledgment was back,
-  // and a link is never blamed for a failure that's still to come.
-  claim if result is :handed_over(pause) { not is_cut_by(link, acknowledged_at(pause)) }
-  claim if result is :link_failed_in_round(_, sent_at) { is_cut_by(link, sent_at + plant.tick) }
-  claim if result is :link_failed_in_pause(pause) { is_cut_by(link, acknowledged_at(pause)) }
+  // A guest is handed over only if the link was up from the last message until its acknowledgment
+  // was back, and a link is never blamed for a message that it was up for.
+  claim if result is :handed_over(pause) { not is_down_for(pause, link) }
+  claim if result is :link_failed_in_round(_, sent_at) {
+    link.is_down_in(sent_at, sent_at + plant.tick)
+  }
+
+  claim if result is :link_failed_in_pause(pause) { is_down_for(pause, link) }
 
   // It's never given up on if it's sure to fit, or once a round has left few enough pages.
   spec most_pages = (old plant).original.registers.most_pages_per_tick(old plant.tick, max_throttle)
@@ -155,12 +158,10 @@ spec fn fits_in_pause(link: Link, tick: Duration, pages: Int) -> Bool {
   link.can_carry(pages, tick - switch_time - 1us)
 }
 
-spec fn is_cut_by(link: Link, time: Duration) -> Bool {
-  link.cut_at is some(cut_at) and cut_at <= time
+// Whether the link is down at some moment from the last message until its acknowledgment is due.
+spec fn is_down_for(pause: Pause, link: Link) -> Bool {
+  link.is_down_in(pause.began_at, pause.began_at + (pause.length - switch_time))
 }
-
-// When the spare's last acknowledgment is due.
-spec fn acknowledged_at(pause: Pause) -> Duration { pause.began_at + (pause.length - switch_time) }
 
 spec fn is_timed_by_link(pause: Pause, link: Link) -> Bool {
   time = pause.length - switch_time
@@ -211,7 +212,7 @@ fn Transfer.copy_round(
   claim if result is not none {
     is_up_to_date(plant, @sweep.dirty)
   } else {
-    is_cut_by(@link, @now(plant) + plant.tick)
+    @link.is_down_in(@now(plant), @now(plant) + plant.tick)
   }
 
   claim plant.selector == :original and is_same_guest(plant, old plant) and @link == old @link
@@ -267,7 +268,7 @@ fn Transfer.send_batch(
       and (batch.ends_round
         or old @sweep.cursor < @sweep.cursor <= @sweep.dirty.words.size * group_pages)
   } else {
-    is_cut_by(@link, @now(plant) + plant.tick)
+    @link.is_down_in(@now(plant), @now(plant) + plant.tick)
   }
 
   // The next tick writes this page again, and so puts it back.
@@ -315,9 +316,9 @@ fn Transfer.finish(self, edit plant: Plant, left: Size) -> Outcome {
         or (result is :link_failed_in_pause(_) and plant.copied.is_empty()))
   }
 
-  claim if result is :handed_over(pause) { not is_cut_by(@link, acknowledged_at(pause)) }
+  claim if result is :handed_over(pause) { not is_down_for(pause, @link) }
   claim result is :handed_over(_)
-    or (result is :link_failed_in_pause(pause) and is_cut_by(@link, acknowledged_at(pause)))
+    or (result is :link_failed_in_pause(pause) and is_down_for(pause, @link))
 
   pause = Pause { began_at: @now(plant), length: pause_length(@link, left), pages: left }
 
