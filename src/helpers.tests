@@ -1,6 +1,8 @@
+import sim
 import ./journal { Journal }
 import ./guest { Guest }
 import ./memory { Page }
+import ./outages { Outage, Outages }
 import ./page_set { Group, PageSet }
 import ./replay
 
@@ -26,4 +28,16 @@ pub fn pages_in(groups: [Group]) -> List<Size> {
   }
 
   pages
+}
+
+// A few outages of up to four ticks, which often begin or end right on a tick.
+pub fn any_outages(tick: Duration) -> Outages {
+  Outages.new(List.filled_by(1 + Sim.below(8), _ => {
+    start = any_time(sim.one_of([4, 16, 60]), tick)
+    Outage { start, end: max(start + any_time(sim.one_of([1, 4]), tick), start + 1us) }
+  }))
+}
+
+fn any_time(ticks: Size, tick: Duration) -> Duration {
+  tick * Sim.below(ticks) + sim.one_of([0s, Sim.below(tick.micros()) * 1us])
 }

@@ -6,6 +6,7 @@ import ./guest { Throttle }
 import ./job { PageCount, Rate, Workload, max_pages, min_pages }
 import ./link { Latency, Link, Megabits }
 import ./memory { page_bytes }
+import ./migration { Wait }
 import ./outages { Outage, Outages }
 import ./report
 import ./simulation { Scenario }
@@ -13,18 +14,19 @@ import ./simulation { Scenario }
 // Moves a simulated furnace's running controller to a spare computer. Exits with 0 if it moved, and
 // with 1 if the original carries on. All times are virtual.
 data Options {
-  memory: MemorySize?,             // the guest's memory, such as 512K or 1G (default: 256M)
+  memory: MemorySize?,  // the guest's memory, such as 512K or 1G (default: 256M)
   workload: Workload = :database,  // the guest's background job
-  rate: Rate?,                     // its writes per second, in place of its own, unless it's idle
-  tick: Tick = 10ms,               // the time between control ticks
-  bandwidth: Megabits = 1000,      // the link's speed, in Mbit/s
-  latency: Latency = 100us,        // the link's delay, each way
-  cut_link_at: Duration?,          // make the link fail, this long into the migration
-  outages: List<Outage>,           // take it down for a while, as in 1s+500ms
-  max_throttle: Throttle = 99,     // the most that the background job may be slowed, in percent
-  before: Duration = 1s,           // how long the furnace runs before the migration
-  after: Duration = 1s,            // how long it runs afterward
-  seed: u64 = 1,                   // chooses memory's contents, the writes and the sensors' noise
+  rate: Rate?,  // its writes per second, in place of its own, unless it's idle
+  tick: Tick = 10ms,  // the time between control ticks
+  bandwidth: Megabits = 1000,  // the link's speed, in Mbit/s
+  latency: Latency = 100us,  // the link's delay, each way
+  cut_link_at: Duration?,  // make the link fail, this long into the migration
+  outages: List<Outage>,  // take it down for a while, as in 1s+500ms
+  wait_for_link: Wait = 0s,  // how long to keep trying each time that it goes silent, up to 1h
+  max_throttle: Throttle = 99,  // the most that the background job may be slowed, in percent
+  before: Duration = 1s,  // how long the furnace runs before the migration
+  after: Duration = 1s,  // how long it runs afterward
+  seed: u64 = 1,  // chooses memory's contents, the writes and the sensors' noise
 }
 
 Options is cli.Cli {
@@ -67,6 +69,7 @@ fn Options.scenario(self) -> Scenario {
       outages: Outages.new(@outages),
     },
     max_throttle: @max_throttle,
+    wait_for_link: @wait_for_link,
     before: @before,
     after: @after,
   }

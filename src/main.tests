@@ -87,6 +87,8 @@ test "an option that's out of range is refused, with exit code 2" with scenarios
     ("--outage", "1s+0s"),
     ("--outage", "-1s+2s"),
     ("--outage", "1s"),
+    ("--wait-for-link", "-1s"),
+    ("--wait-for-link", "3600.000001s"),
   )
 
   with_tool(() => {
@@ -129,5 +131,22 @@ test "with no wait, an outage ends the migration as a cut does" with scenarios {
   with_tool(() => {
     result = run_small("--outage 1s+1s --outage 3ms+1us")
     expect result.exit_code == 1 and result == run_small("--cut-link-at 3ms")
+  })
+}
+
+test "each silence that ended has a line, and a wait that ran out gives its last try"
+    with scenarios {
+  lines = """
+
+    The link was silent from 1ms to 3ms.
+    The link was silent from 4ms to 5ms.
+    Not moved: the link failed in round 1, and the pages sent at 7ms weren't acknowledged.
+    The link was still silent at 9ms, the last try.
+    The original carries on at full speed.
+    The furnace got 19 commands: 19 from the original, then 0 from the spare.
+    """
+  with_tool(() => {
+    result = run_small("--outage 4ms+1ms --outage 1ms+2ms --cut-link-at 7ms --wait-for-link 2.5ms")
+    expect result.exit_code == 1 and result.stdout.contains("each way\n{lines}")
   })
 }

@@ -3,6 +3,9 @@
 // Just after each control tick, the original sends as many dirty pages as can be acknowledged by
 // the next one, while the guest runs on. The last message goes at the same point, with the guest
 // paused. All times count from the start of the migration.
+//
+// A message that goes unanswered begins a silence. The original then tries the next batch after
+// each tick, until one is answered or its wait runs out.
 import ./control
 import ./dirty_log { DirtyLog }
 import ./guest { Throttle }
@@ -13,6 +16,8 @@ import ./policy { Decision, Policy }
 import ./sweep { Batch, Sweep }
 
 const switch_time = 100us  // To suspend the guest, throw the selector and resume.
+
+pub type Wait = Duration where 0s <= it <= 1h, "has to be from 0s to 1h"
 
 pub data Round {
   number: Int,
@@ -27,19 +32,24 @@ pub data Round {
 
 pub data Pause { began_at: Duration, length: Duration, pages: Size }
 
+// From the sending of the first unanswered message to that of the first answered one.
+pub data Silence { began_at: Duration, ended_at: Duration }
+
 pub type Outcome =
   | handed_over(Pause)
   | tick_too_short(shortest_pause: Duration)  // Not even the control loop's own pages would fit.
   | guest_too_busy(Round)
-  | link_failed_in_round(number: Int, sent_at: Duration)
+  | link_failed_in_round(number: Int, sent_at: Duration, last_try: Duration)
   | link_failed_in_pause(Pause)
 
-// Adds each round to `rounds` as it ends.
+// Adds each round to `rounds` as it ends, and each silence to `silences`.
 pub fn migrate(
   edit plant: Plant,
   link: Link,
   max_throttle: Throttle,
+  wait: Wait,
   edit rounds: List<Round>,
+  edit silences: List<Silence>,
 ) -> Outcome {
   require plant.selector == :original, plant.paused_for == 0s
   claim terminates
@@ -70,7 +80,7 @@ pub fn migrate(
   // A guest is handed over only if the link was up from the last message until its acknowledgment
   // was back, and a link is never blamed for a message that it was up for.
   claim if result is :handed_over(pause) { not is_down_for(pause, link) }
-  claim if result is :link_failed_in_round(_, sent_at) {
+  claim if result is :link_failed_in_round(_, sent_at, _) {
     link.is_down_in(sent_at, sent_at + plant.tick)
   }
 
@@ -97,6 +107,7 @@ pub fn migrate(
   var policy = Policy.new(page_count, capacity, max_throttle, may_shorten: is_sure_to_fit)
   var transfer = Transfer {
     link,
+    wait,
     log: DirtyLog.new(page_count),
     sweep: Sweep.over_all(page_count),
     ticks_before: plant.received.size,
@@ -127,8 +138,16 @@ pub fn migrate(
 
     // Such a guest only stalls if it writes a whole batch in each tick, so one page more will do.
     skips_state_page = is_sure_to_fit and policy.is_retrying()
-    (sent, working_set) = transfer.copy_round(edit plant, throttle, skips_state_page)
-      else return :link_failed_in_round(number, transfer.now(plant))
+    silences_before = silences.size
+    (sent, working_set) = match transfer.copy_round(
+      edit plant,
+      throttle,
+      skips_state_page,
+      edit silences,
+    ) {
+      :copied(pages, per_tick) => (pages, per_tick)
+      :silent_since(sent_at) => return :link_failed_in_round(number, sent_at, transfer.now(plant))
+    }
 
     left = transfer.sweep.dirty.count()
     round = Round {
@@ -139,14 +158,14 @@ pub fn migrate(
       left,
       working_set,
       forecast: pause_length(link, working_set),
-      decision: policy.decide(left, working_set),
+      decision: policy.decide(left, working_set, is_interrupted: silences.size > silences_before),
     }
 
     rounds.push(round)
     match round.decision {
       :pause => return transfer.finish(edit plant, left)
       :give_up => return :guest_too_busy(round)
-      :shorten | :copy_again | :throttle | :retry => {}
+      :shorten | :copy_again | :throttle | :retry | :catch_up => {}
     }
   }
 }
@@ -193,28 +212,28 @@ spec fn is_same_guest(plant: Plant, earlier: Plant) -> Bool {
     and identical(plant.start, earlier.start)
 }
 
-type Transfer { link: Link, log: DirtyLog, sweep: Sweep, ticks_before: Size }
+type Transfer { link: Link, wait: Wait, log: DirtyLog, sweep: Sweep, ticks_before: Size }
 
 fn Transfer.now(self, plant: Plant) -> Duration {
   plant.tick * (plant.received.size - @ticks_before)
 }
 
-// Returns the pages sent and the working set, or none if the link failed.
+type RoundEnd =
+  | copied(sent: Size, working_set: Size)  // These count only the ticks whose batch was answered.
+  | silent_since(Duration)                 // The wait ran out.
+
 fn Transfer.copy_round(
   edit self,
   edit plant: Plant,
   throttle: Throttle,
   skips_state_page: Bool,
-) -> (Size, Size)? {
+  edit silences: List<Silence>,
+) -> RoundEnd {
   proved require is_up_to_date(plant, @sweep.dirty)
   proved require @link.round_trip(1) <= plant.tick
   claim terminates
-  claim if result is not none {
-    is_up_to_date(plant, @sweep.dirty)
-  } else {
-    @link.is_down_in(@now(plant), @now(plant) + plant.tick)
-  }
-
+  claim is_up_to_date(plant, @sweep.dirty)
+  claim if result is :silent_since(sent_at) { @link.is_down_in(sent_at, sent_at + plant.tick) }
   claim plant.selector == :original and is_same_guest(plant, old plant) and @link == old @link
 
   claim @ticks_before == old @ticks_before
@@ -224,7 +243,9 @@ fn Transfer.copy_round(
 
   // If the link keeps up with the guest, the backlog never grows, and a skipped page shrinks it.
   spec most_pages = (old plant).original.registers.most_pages_per_tick(old plant.tick, throttle)
-  claim if result is not none and most_pages <= @link.pages_within(plant.tick) {
+  claim if result is :copied(_, _)
+      and silences.size == old silences.size
+      and most_pages <= @link.pages_within(plant.tick) {
     @sweep.dirty.count() <= max((old @sweep.dirty).count() - Int(skips_state_page), most_pages)
   }
 
@@ -233,27 +254,57 @@ fn Transfer.copy_round(
   loop {
     // The spare has every page that isn't dirty.
     invariant is_up_to_date(plant, @sweep.dirty)
-    invariant if most_pages <= batch_limit {
+    invariant if silences.size == old silences.size and most_pages <= batch_limit {
       @sweep.dirty.count() <= max((old @sweep.dirty).count(), most_pages)
     }
 
     decreases @sweep.dirty.words.size * group_pages - @sweep.cursor
 
-    batch = @send_batch(edit plant, batch_limit, skips_state_page) else return none
+    if not @is_batch_answered(plant, skips_state_page) {
+      began_at = @now(plant)
+      ended_at =
+        @wait_for_answer(edit plant, throttle, skips_state_page) else return :silent_since(began_at)
+      silences.push(Silence { began_at, ended_at })
+    }
+
+    batch = @send_batch(edit plant, batch_limit, skips_state_page)
     sent += batch.size
     written += @run_tick(edit plant, throttle)
     ticks += 1
-    if batch.ends_round { return (sent, written.ceil_div(ticks)) }
+    if batch.ends_round { return :copied(sent, written.ceil_div(ticks)) }
   }
 }
 
-// Returns none if the batch wasn't acknowledged.
-fn Transfer.send_batch(
+// Whether the round's next batch is acknowledged, if it's sent now. One that isn't changes nothing,
+// so it's never taken from the sweep.
+fn Transfer.is_batch_answered(self, plant: Plant, skips_state_page: Bool) -> Bool {
+  (now, limit) = (@now(plant), @link.pages_within(plant.tick))
+
+  // Counting the dirty pages is slow, and only matters if the link goes down during this tick.
+  if @link.fate(now, limit) is :acknowledged { return true }
+  if @link.fate(now, 0) is not :acknowledged { return false }
+  @link.fate(now, min(limit, @sweep.dirty.count() - Int(skips_state_page))) is :acknowledged
+}
+
+// Runs the guest through a silence that begins now, up to the first try that's answered. Returns
+// the time of that try, or none if the wait ran out.
+fn Transfer.wait_for_answer(
   edit self,
   edit plant: Plant,
-  limit: Size,
+  throttle: Throttle,
   skips_state_page: Bool,
-) -> Batch? {
+) -> Duration? {
+  proved require is_up_to_date(plant, @sweep.dirty)
+
+  for _ in 0..@wait / plant.tick {
+    _ = @run_tick(edit plant, throttle)
+    if @is_batch_answered(plant, skips_state_page) { return @now(plant) }
+  }
+
+  none
+}
+
+fn Transfer.send_batch(edit self, edit plant: Plant, limit: Size, skips_state_page: Bool) -> Batch {
   proved require is_up_to_date(plant, @sweep.dirty)
   proved require limit > 0 and @link.can_carry(limit, plant.tick)
   claim terminates
@@ -261,15 +312,10 @@ fn Transfer.send_batch(
   claim plant.selector == :original and plant.paused_for == 0s and @link == old @link
   claim @sweep.dirty.words.size == (old @sweep.dirty).words.size
   claim @ticks_before == old @ticks_before
-  claim if result is some(batch) {
-    lacks_only(plant, @sweep.dirty)
-      and pages_in_all(plant.copied) == batch.size <= limit
-      and @sweep.dirty.count() == max((old @sweep.dirty).count() - Int(skips_state_page) - limit, 0)
-      and (batch.ends_round
-        or old @sweep.cursor < @sweep.cursor <= @sweep.dirty.words.size * group_pages)
-  } else {
-    @link.is_down_in(@now(plant), @now(plant) + plant.tick)
-  }
+  claim lacks_only(plant, @sweep.dirty) and pages_in_all(plant.copied) == result.size <= limit
+  claim @sweep.dirty.count() == max((old @sweep.dirty).count() - Int(skips_state_page) - limit, 0)
+  claim result.ends_round
+    or old @sweep.cursor < @sweep.cursor <= @sweep.dirty.words.size * group_pages
 
   // The next tick writes this page again, and so puts it back.
   if skips_state_page {
@@ -279,7 +325,6 @@ fn Transfer.send_batch(
   prove @sweep.dirty.count() == (old @sweep.dirty).count() - Int(skips_state_page)
 
   batch = @sweep.take_batch(limit)
-  if @link.fate(@now(plant), batch.size) is not :acknowledged { return none }
   copy_pages(edit plant, batch.groups)
   batch
 }

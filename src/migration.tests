@@ -3,6 +3,7 @@ import /test/plain
 import ./furnace { Furnace, Tick }
 import ./guest { Guest }
 import ./job { Job, Rate, Workload, min_pages }
+import ./outages { Outage, Outages }
 
 // With a tick of 1ms, this link carries 21 pages in a tick, and 18 in a pause.
 const small_link = Link { megabits: 800, latency: 60us }
@@ -15,6 +16,7 @@ data Trial {
   tick: Tick = 1ms,
   link: Link = small_link,
   max_throttle: Throttle = 99,
+  wait: Wait = 0s,
 }
 
 fn Trial.plant(self) -> Plant {
@@ -22,13 +24,13 @@ fn Trial.plant(self) -> Plant {
   Plant.new(Guest.boot(job, @rate, @tick), Furnace.new(@seed), @tick)
 }
 
-data Result { outcome: Outcome, rounds: List<Round>, plant: Plant }
+data Result { outcome: Outcome, rounds: List<Round>, silences: List<Silence>, plant: Plant }
 
 // Migrates, and checks the rules that hold however that ends.
 fn Trial.run(self) -> Result {
-  var plant = @plant(), rounds = List<Round>()
+  var plant = @plant(), rounds = List<Round>(), silences = List<Silence>()
   plant.run_for(@tick * 2)
-  outcome = migrate(edit plant, @link, @max_throttle, edit rounds)
+  outcome = migrate(edit plant, @link, @max_throttle, @wait, edit rounds, edit silences)
   expect plant.paused_for < @tick and rounds.all(round => round.throttle <= @max_throttle)
 
   has_moved = outcome is :handed_over(_)
@@ -47,7 +49,7 @@ fn Trial.run(self) -> Result {
     expect (entry.from == :spare) == (has_moved and at >= ticks_before)
   }
 
-  Result { outcome, rounds, plant }
+  Result { outcome, rounds, silences, plant }
 }
 
 test "an idle guest's migration, worked by hand" {
@@ -119,7 +121,7 @@ test "wherever the link is cut before the last acknowledgment, the original carr
       expect result.outcome == :link_failed_in_pause(pause)
       if result.plant.spare.registers.job.workload == :database { whole_copies_left_idle += 1 }
     } else {
-      expect result.outcome is :link_failed_in_round(_, _) | :link_failed_in_pause(_)
+      expect result.outcome is :link_failed_in_round(_, _, _) | :link_failed_in_pause(_)
     }
   }
 
@@ -143,7 +145,7 @@ test "over a sound link, a guest moves if its throttled writes fit in a pause" (
   set_time_limit(120s)
   link = Link { megabits, latency: Int(latency) * 1us }
   outcome = Trial { pages, workload, rate, seed, link, max_throttle }.run().outcome
-  expect outcome is not :link_failed_in_round(_, _) | :link_failed_in_pause(_)
+  expect outcome is not :link_failed_in_round(_, _, _) | :link_failed_in_pause(_)
 
   // Each write dirties at most one page.
   most_written = 2 + (rate * (100 - max_throttle)).ceil_div(100 * 1000)
@@ -153,9 +155,9 @@ test "over a sound link, a guest moves if its throttled writes fit in a pause" (
 
 // Leaves out the replay and the run with no migration, so it's quick at any size.
 fn Trial.migrate_only(self) -> Result {
-  var plant = @plant(), rounds = List<Round>()
-  outcome = migrate(edit plant, @link, @max_throttle, edit rounds)
-  Result { outcome, rounds, plant }
+  var plant = @plant(), rounds = List<Round>(), silences = List<Silence>()
+  outcome = migrate(edit plant, @link, @max_throttle, @wait, edit rounds, edit silences)
+  Result { outcome, rounds, silences, plant }
 }
 
 test "a guest whose writes just fill a pause moves, at any tick and size" (
@@ -238,4 +240,23 @@ test "the rules hold for any guest and any cut" (
   if Trial { pages, workload, rate, seed, link }.run().outcome is :handed_over(pause) {
     expect pause.began_at + pause.length - switch_time < Int(cut_micros) * 1us
   }
+}
+
+fn Trial.with_outages(self, spans: [(Duration, Duration)]) -> Trial {
+  outages = Outages.new(spans.map(((start, end)) => Outage { start, end }))
+  Trial { ..self, link: Link { ..@link, outages } }
+}
+
+test "a pass goes on from where it was, and the silent ticks don't count toward it" {
+  trial = Trial { pages: 100, workload: :idle, wait: 3ms }
+  result = trial.with_outages([(2500us, 4500us)]).run()
+  expect result.silences == [Silence { began_at: 2ms, ended_at: 5ms }]
+  expect result.rounds == [Round { ..trial.run().rounds[0], ended_at: 8ms }]
+}
+
+test "the last try is the latest within the wait, and each silence has the whole wait" {
+  trial = Trial { wait: each(2ms, 2999us) }.with_outages([(1ms, 3ms), (5ms, 7ms), (9ms, 11_001us)])
+  result = trial.run()
+  expect result.silences.map(silence => silence.ended_at) == [3ms, 7ms]
+  expect result.outcome == :link_failed_in_round(1, 9ms, 11ms)
 }

@@ -8,6 +8,7 @@ pub type Decision =
   | throttle    // They aren't, so the background job is slowed down.
   | retry       // They aren't, and it can't be slowed any more. The next round may be luckier.
   | give_up
+  | catch_up  // The link was silent, so what's left says nothing about the guest.
 
 const max_retries = 2
 
@@ -37,7 +38,7 @@ pub fn Policy.new(
 // Whether there has been a round with no progress since the last that made some.
 pub fn Policy.is_retrying(self) -> Bool { @retries_left < max_retries }
 
-// Gets smaller with each round that isn't the last, so the rounds can't go on forever.
+// Gets smaller with each round that isn't the last or interrupted, so those can't go on forever.
 pub spec fn Policy.patience(self) -> Int {
   claim result >= 0
 
@@ -46,14 +47,17 @@ pub spec fn Policy.patience(self) -> Int {
 }
 
 // `left` is how many pages are dirty now, and `working_set` is how many the guest writes in a tick.
-pub fn Policy.decide(edit self, left: Size, working_set: Size) -> Decision {
+// A round is interrupted if a silence ended in it.
+pub fn Policy.decide(edit self, left: Size, working_set: Size, is_interrupted: Bool) -> Decision {
   claim (result is :pause | :shorten) == (left <= @pause_capacity)
+  claim (result is :catch_up) == (is_interrupted and left > @pause_capacity)
+  claim if result is :catch_up { not @is_retrying() }
   claim if result is :give_up { @throttle == @max_throttle and (old self).is_retrying() }
   claim if result is :retry | :give_up { left >= @smallest_left == old @smallest_left }
-  claim if result is :copy_again | :throttle { @smallest_left == left }
+  claim if result is :copy_again | :throttle | :catch_up { @smallest_left == left }
   claim if result is :shorten { old @may_shorten }
   claim if @may_shorten { old @may_shorten }
-  claim if result is not :pause | :give_up { @patience() < (old self).patience() }
+  claim if result is not :pause | :give_up | :catch_up { @patience() < (old self).patience() }
   claim if result is :throttle { @throttle > old @throttle } else { @throttle == old @throttle }
   claim @pause_capacity == old @pause_capacity and @max_throttle == old @max_throttle
 
@@ -61,6 +65,12 @@ pub fn Policy.decide(edit self, left: Size, working_set: Size) -> Decision {
     if not (@may_shorten and is_well_below(working_set, left)) { return :pause }
     @may_shorten = false
     return :shorten
+  }
+
+  if is_interrupted {
+    @smallest_left = left
+    @retries_left = max_retries
+    return :catch_up
   }
 
   // With no throttle in reserve, even slow progress is worth going on with.

@@ -1,9 +1,14 @@
 // Memory has 10,000 pages, and 100 fit in a pause.
-fn decisions(lefts: [Size], working_set: Size, max_throttle: Throttle) -> List<(Decision, Int)> {
+fn decisions(
+  lefts: [Size],
+  working_set: Size,
+  max_throttle: Throttle,
+  interrupted: Size? = none,
+) -> List<(Decision, Int)> {
   var policy = Policy.new(10_000, 100, max_throttle, may_shorten: true)
   var made = List<(Decision, Int)>()
-  for left in lefts {
-    decision = policy.decide(left, working_set)
+  for at, left in lefts {
+    decision = policy.decide(left, working_set, is_interrupted: interrupted == at)
     made.push((decision, policy.throttle))
   }
 
@@ -41,4 +46,20 @@ test "at the highest throttle, it gives up after three rounds in a row with no p
     (:retry, 80),
     (:give_up, 80),
   ]
+}
+
+test "an interrupted round isn't throttled, and the next is judged against it" {
+  expect decisions([1000, 9000, 7000], 200, 99, interrupted: 1)
+    == [(:copy_again, 0), (:catch_up, 0), (:copy_again, 0)]
+}
+
+test "an interrupted round doesn't give up, and starts the count of retries afresh" {
+  made = decisions([500, 500, 500, 600, 600, 600, 600], 200, 0, interrupted: 3)
+  expect made.map(step => step.0)
+    == [:copy_again, :retry, :retry, :catch_up, :retry, :retry, :give_up]
+}
+
+test "an interrupted round that leaves few enough pages is like any other" {
+  expect decisions([100], 90, 99, interrupted: 0) == [(:pause, 0)]
+  expect decisions([100], 20, 99, interrupted: 0) == [(:shorten, 0)]
 }

@@ -1,7 +1,7 @@
 // Words what the command prints.
 import unicode
 import ./memory { page_bytes }
-import ./migration { Outcome, Round }
+import ./migration { Outcome, Round, Silence }
 import ./policy { Decision }
 import ./simulation { Scenario, Summary }
 
@@ -46,6 +46,7 @@ table next_step(decision: Decision) -> Str {
   :throttle   => "not shrinking: throttle"
   :retry      => "not shrinking: try again"
   :give_up    => "not shrinking: give up"
+  :catch_up   => "interrupted: copy again"
 }
 
 pub fn conclusion(summary: Summary, tick: Duration) -> Text {
@@ -53,12 +54,17 @@ pub fn conclusion(summary: Summary, tick: Duration) -> Text {
   original = summary.ticks_on_original.with_commas()
   spare = summary.ticks_on_spare.with_commas()
   writes = summary.writes.with_commas()
+  silences = summary.silences.map(silence => silence_line(silence)).join("")
   """
-    {outcome_text(summary.outcome, tick)}
+    {silences}{outcome_text(summary.outcome, tick)}
     The furnace got {ticks.with_noun("command")}: {original} from the original, then {spare} from the spare.
     They match a run with no migration. The glass is at {summary.glass_celsius.to_fixed(1)} C.
     The background job made {writes} of its usual {summary.writes_without_migration.with_noun("write")}.
     """
+}
+
+fn silence_line(silence: Silence) -> Text {
+  "The link was silent from {silence.began_at} to {silence.ended_at}.\n"
 }
 
 fn outcome_text(outcome: Outcome, tick: Duration) -> Text {
@@ -76,7 +82,7 @@ fn outcome_text(outcome: Outcome, tick: Duration) -> Text {
       "at a throttle of {round.throttle}%, the {round.left.with_noun("page")} left "
         + "can't cross within a tick of {tick}"
     }
-    :link_failed_in_round(number, sent_at) => {
+    :link_failed_in_round(number, sent_at, _) => {
       "the link failed in round {number}, and the pages sent at {sent_at} weren't acknowledged"
     }
     :link_failed_in_pause(pause) => {
@@ -85,7 +91,14 @@ fn outcome_text(outcome: Outcome, tick: Duration) -> Text {
     }
   }
 
-  "Not moved: {reason}.\nThe original carries on at full speed."
+  "Not moved: {reason}.\n{last_try_line(outcome)}The original carries on at full speed."
+}
+
+// It's empty unless the original tried again after the message that the reason names.
+fn last_try_line(outcome: Outcome) -> Text {
+  :link_failed_in_round(_, first_try, last_try) = outcome else return ""
+  if last_try == first_try { return "" }
+  "The link was still silent at {last_try}, the last try.\n"
 }
 
 fn milliseconds(time: Duration) -> Text { "{(time.float_seconds() * 1000.0).to_fixed(3)}ms" }

@@ -3,7 +3,7 @@ import ./furnace { Furnace, Tick }
 import ./guest { Guest, Throttle }
 import ./job { Job, PageCount, Rate, Workload }
 import ./link { Link }
-import ./migration { Outcome, Round, migrate }
+import ./migration { Outcome, Round, Silence, Wait, migrate }
 import ./plant { Plant, Received, follows_loop }
 
 pub data Scenario {
@@ -14,12 +14,14 @@ pub data Scenario {
   tick: Tick,
   link: Link,
   max_throttle: Throttle,
+  wait_for_link: Wait = 0s,
   before: Duration,  // How long the furnace runs before the migration,
   after: Duration,   // and after it.
 }
 
 pub data Summary {
   rounds: List<Round>,
+  silences: List<Silence>,
   outcome: Outcome,
   ticks_on_original: Size,
   ticks_on_spare: Size,
@@ -29,8 +31,8 @@ pub data Summary {
 }
 
 pub fn Scenario.run(self) -> Summary {
-  var rounds = List<Round>()
-  migrated = @run_with_migration(edit rounds)
+  var rounds = List<Round>(), silences = List<Silence>()
+  migrated = @run_with_migration(edit rounds, edit silences)
 
   // Only the control loop's memory can affect a command, so this run's writes aren't replayed.
   var unmoved = @boot()
@@ -40,6 +42,7 @@ pub fn Scenario.run(self) -> Summary {
 
   Summary {
     rounds,
+    silences,
     outcome: migrated.outcome,
     ticks_on_original: migrated.received.count(entry => entry.from == :original),
     ticks_on_spare: migrated.received.count(entry => entry.from == :spare),
@@ -56,7 +59,11 @@ fn Scenario.boot(self) -> Plant {
 
 data Migrated { outcome: Outcome, received: List<Received>, glass_celsius: F64, writes: Size }
 
-fn Scenario.run_with_migration(self, edit rounds: List<Round>) -> Migrated {
+fn Scenario.run_with_migration(
+  self,
+  edit rounds: List<Round>,
+  edit silences: List<Silence>,
+) -> Migrated {
   claim follows_loop(result.received, @boot().start, @tick)
 
   // The replay takes time for every write since boot, so only a handover is worth it.
@@ -64,7 +71,7 @@ fn Scenario.run_with_migration(self, edit rounds: List<Round>) -> Migrated {
 
   var plant = @boot()
   plant.run_for(@before)
-  outcome = migrate(edit plant, @link, @max_throttle, edit rounds)
+  outcome = migrate(edit plant, @link, @max_throttle, @wait_for_link, edit rounds, edit silences)
 
   if outcome is :handed_over(_) {
     // This is where the job's pages are written and copied.

@@ -1,5 +1,6 @@
 import sim
 import ./furnace { Command }
+import ./helpers { any_outages }
 import /test/plain
 import ./replay
 
@@ -25,7 +26,7 @@ test "the summary counts each machine's ticks, and the work that the pause cost"
 
 test "if the link fails, the original has every tick and loses no work" {
   summary = Scenario { ..small, link: Link { ..small.link, cut_at: 2500us } }.run()
-  expect summary.outcome == :link_failed_in_round(1, 2ms)
+  expect summary.outcome == :link_failed_in_round(1, 2ms, 2ms)
   expect summary.ticks_on_original == 52 and summary.ticks_on_spare == 0
   expect summary.writes == 52 and summary.writes_without_migration == 52
 }
@@ -63,6 +64,16 @@ fn any_scenario(workload: Workload, seed: u64) -> Scenario {
   }
 }
 
+// The same, over a link that comes and goes.
+fn any_scenario_with_outages(workload: Workload, seed: u64) -> Scenario {
+  scenario = any_scenario(workload, seed)
+  Scenario {
+    ..scenario,
+    link: Link { ..scenario.link, outages: any_outages(scenario.tick) },
+    wait_for_link: sim.one_of([0s, 1ms, 2599us, 2600us, 20ms]),
+  }
+}
+
 test "a round that skips the state page is as the plain version's" {
   link = Link { megabits: 242, latency: 39us }
   scenario = Scenario {
@@ -80,20 +91,38 @@ test "a round that skips the state page is as the plain version's" {
     and summary == plain.run(scenario).summary
 }
 
+fn expect_plain_run(scenario: Scenario) {
+  expected = plain.run(scenario)
+  expect scenario.run() == expected.summary
+
+  var plant = scenario.boot(), rounds = List<Round>(), silences = List<Silence>()
+  plant.run_for(scenario.before)
+  _ = migrate(
+    edit plant,
+    scenario.link,
+    scenario.max_throttle,
+    scenario.wait_for_link,
+    edit rounds,
+    edit silences,
+  )
+  (job, writes) = (plant.original.registers.job, plant.original.registers.writes_done)
+  pairs = replay.run(job, writes, plant.journal, writes, keeps_pages: true).pages.flatten()
+  expect plant.original.memory.pages + pairs.map(pair => pair.original) == expected.original
+  expect plant.spare.memory.pages + pairs.map(pair => pair.spare) == expected.spare
+}
+
 test "a run has the plain version's summary, and leaves the same bytes on both machines" (
   workload: Workload,
   seed: u64,
 ) {
   set_time_limit(120s)
-  scenario = any_scenario(workload, seed)
-  expected = plain.run(scenario)
-  expect scenario.run() == expected.summary
+  expect_plain_run(any_scenario(workload, seed))
+}
 
-  var plant = scenario.boot(), rounds = List<Round>()
-  plant.run_for(scenario.before)
-  _ = migrate(edit plant, scenario.link, scenario.max_throttle, edit rounds)
-  (job, writes) = (plant.original.registers.job, plant.original.registers.writes_done)
-  pairs = replay.run(job, writes, plant.journal, writes, keeps_pages: true).pages.flatten()
-  expect plant.original.memory.pages + pairs.map(pair => pair.original) == expected.original
-  expect plant.spare.memory.pages + pairs.map(pair => pair.spare) == expected.spare
+test "a run is as the plain version's, however the link comes and goes" (
+  workload: Workload,
+  seed: u64,
+) {
+  set_time_limit(120s)
+  expect_plain_run(any_scenario_with_outages(workload, seed))
 }

@@ -5,9 +5,8 @@ import /src/control
 import /src/furnace { Furnace, Tick }
 import /src/guest { Throttle }
 import /src/job { Rate, Workload }
-import /src/link { Link }
 import /src/memory { Memory, Page, words_per_page }
-import /src/migration { Outcome, Pause, Round }
+import /src/migration { Outcome, Pause, Round, Silence }
 import /src/policy { Policy }
 import /src/simulation { Scenario, Summary }
 
@@ -76,6 +75,15 @@ fn Plant.advance(edit self, throttle: Throttle = 0, paused_for: Duration = 0s) {
   @ticks += 1
 }
 
+// Adds the pages that the tick wrote to `dirty`, and returns how many they are.
+fn Plant.advance_logged(edit self, throttle: Throttle, edit dirty: BitSet) -> Size {
+  @advance(throttle)
+  count = @guest.memory.written.count()
+  dirty.add_all(@guest.memory.written)
+  @guest.memory.forget_written()
+  count
+}
+
 // The control loop writes two. A historian's writes touch the most pages when the first of them is
 // to a page's last record.
 pub fn most_pages_per_tick(
@@ -98,10 +106,10 @@ pub fn most_pages_per_tick(
 pub data Run { summary: Summary, original: List<Page>, spare: List<Page> }
 
 pub fn run(scenario: Scenario) -> Run {
-  var plant = new_plant(scenario), rounds = List<Round>()
+  var plant = new_plant(scenario), rounds = List<Round>(), silences = List<Silence>()
   var spare = List.filled(scenario.pages, [u64(0); words_per_page])
   for _ in 0..scenario.before.micros().ceil_div(scenario.tick.micros()) { plant.advance() }
-  outcome = migrate(edit plant, scenario.link, scenario.max_throttle, edit spare, edit rounds)
+  outcome = migrate(edit plant, scenario, edit spare, edit rounds, edit silences)
 
   original = copy plant.guest.memory.pages
   has_moved = outcome is :handed_over(_)
@@ -120,6 +128,7 @@ pub fn run(scenario: Scenario) -> Run {
   ticks_on_spare = if has_moved { ticks_after } else { 0 }
   summary = Summary {
     rounds,
+    silences,
     outcome,
     ticks_on_original: plant.ticks - ticks_on_spare,
     ticks_on_spare,
@@ -133,11 +142,12 @@ pub fn run(scenario: Scenario) -> Run {
 
 fn migrate(
   edit plant: Plant,
-  link: Link,
-  max_throttle: Throttle,
+  scenario: Scenario,
   edit spare: List<Page>,
   edit rounds: List<Round>,
+  edit silences: List<Silence>,
 ) -> Outcome {
+  (link, max_throttle) = (scenario.link, scenario.max_throttle)
   capacity = link.pages_within(plant.tick - 101us)
   if capacity < 2 { return :tick_too_short(100us + link.round_trip(2)) }
 
@@ -146,16 +156,32 @@ fn migrate(
   ) <= capacity
   var policy = Policy.new(spare.size, capacity, max_throttle, may_shorten: is_sure_to_fit)
   var dirty = BitSet.new().complement(spare.size), cursor = 0, now = 0s
+  var silent_since: Duration? = none
   plant.guest.memory.forget_written()
   loop {
     (number, throttle) = (rounds.size + 1, policy.throttle)
-    var sent = 0, written = 0, ticks = 0, has_ended = false
+    var sent = 0, written = 0, ticks = 0, has_ended = false, is_interrupted = false
     while not has_ended {
       if is_sure_to_fit and policy.is_retrying() { dirty.remove(control.state_page) }
       ahead = dirty.list().filter(page => page >= cursor)
       in_turn = ahead + dirty.list().filter(page => page < cursor)
       batch = in_turn.first_items(link.pages_within(plant.tick))
-      if link.fate(now, batch.size) != :acknowledged { return :link_failed_in_round(number, now) }
+      if link.fate(now, batch.size) != :acknowledged {
+        began_at = silent_since else now
+        silent_since = began_at
+        if now + plant.tick - began_at > scenario.wait_for_link {
+          return :link_failed_in_round(number, began_at, now)
+        }
+
+        _ = plant.advance_logged(throttle, edit dirty)
+        now += plant.tick
+        continue
+      }
+
+      if silent_since.take() is some(began_at) {
+        silences.push(Silence { began_at, ended_at: now })
+        is_interrupted = true
+      }
 
       has_ended = batch.size >= ahead.size
       cursor = if batch.size == ahead.size { 0 } else { batch[batch.size - 1] + 1 }
@@ -164,18 +190,15 @@ fn migrate(
         dirty.remove(page)
       }
 
-      plant.advance(throttle)
+      written += plant.advance_logged(throttle, edit dirty)
       now += plant.tick
       sent += batch.size
-      written += plant.guest.memory.written.count()
-      dirty.add_all(plant.guest.memory.written)
-      plant.guest.memory.forget_written()
       ticks += 1
     }
 
     (left, working_set) = (dirty.count(), written.ceil_div(ticks))
     forecast = 100us + link.round_trip(working_set)
-    decision = policy.decide(left, working_set)
+    decision = policy.decide(left, working_set, is_interrupted)
     round = Round { number, throttle, ended_at: now, sent, left, working_set, forecast, decision }
     rounds.push(round)
     if decision == :give_up { return :guest_too_busy(round) }

@@ -5,7 +5,7 @@ import /src/furnace { Furnace }
 import /src/guest { Guest }
 import /src/job { Job, Workload }
 import /src/link { Link }
-import /src/migration { Round, migrate }
+import /src/migration { Round, Silence, migrate }
 import ./plain
 import /src/plant { Plant }
 import /src/replay
@@ -32,9 +32,18 @@ fn compare(scenario: Scenario) -> Text? {
 
   job = Job { workload: scenario.workload, seed: scenario.seed, page_count: scenario.pages }
   guest = Guest.boot(job, scenario.rate, scenario.tick)
-  var plant = Plant.new(guest, Furnace.new(scenario.seed), scenario.tick), rounds = List<Round>()
+  var plant = Plant.new(guest, Furnace.new(scenario.seed), scenario.tick)
+  var rounds = List<Round>()
+  var silences = List<Silence>()
   plant.run_for(scenario.before)
-  _ = migrate(edit plant, scenario.link, scenario.max_throttle, edit rounds)
+  _ = migrate(
+    edit plant,
+    scenario.link,
+    scenario.max_throttle,
+    scenario.wait_for_link,
+    edit rounds,
+    edit silences,
+  )
 
   writes = plant.original.registers.writes_done
   for stage_writes in [writes, writes / 3 + 1] {
