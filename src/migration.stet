@@ -15,7 +15,8 @@ import ./plant { Plant, current_pages_make_an_exact_copy }
 import ./policy { Decision, Policy }
 import ./sweep { Batch, Sweep }
 
-const switch_time = 100us  // To suspend the guest, throw the selector and resume.
+const switch_time = 100us     // To suspend the guest, throw the selector and resume.
+const throttled_silence = 1s  // After this much of a silence, the job runs at full speed.
 
 pub type Wait = Duration where 0s <= it <= 1h, "has to be from 0s to 1h"
 
@@ -238,7 +239,8 @@ fn Transfer.copy_round(
 
   claim @ticks_before == old @ticks_before
   claim before Plant.advance(ticking, applied) {
-    (old @link).can_carry(pages_in_all(ticking.copied), ticking.tick) and applied == throttle
+    (old @link).can_carry(pages_in_all(ticking.copied), ticking.tick)
+      and (applied == throttle or (applied == 0 and ticking.copied.is_empty()))
   }
 
   // If the link keeps up with the guest, the backlog never grows, and a skipped page shrinks it.
@@ -296,8 +298,8 @@ fn Transfer.wait_for_answer(
 ) -> Duration? {
   proved require is_up_to_date(plant, @sweep.dirty)
 
-  for _ in 0..@wait / plant.tick {
-    _ = @run_tick(edit plant, throttle)
+  for ticks in 0..@wait / plant.tick {
+    _ = @run_tick(edit plant, if plant.tick * ticks < throttled_silence { throttle } else { 0 })
     if @is_batch_answered(plant, skips_state_page) { return @now(plant) }
   }
 

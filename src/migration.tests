@@ -260,3 +260,19 @@ test "the last try is the latest within the wait, and each silence has the whole
   expect result.silences.map(silence => silence.ended_at) == [3ms, 7ms]
   expect result.outcome == :link_failed_in_round(1, 9ms, 11ms)
 }
+
+test "a silence keeps the job throttled for a second, rounded up to whole ticks" {
+  (tick, throttled): (Tick, Duration) = each((10ms, 1s), (300ms, 1200ms), (999ms, 1998ms), (1s, 1s))
+
+  // The link carries 20 pages in a tick, and this guest is stopped altogether for its last round.
+  link = Link { megabits: 700_000.ceil_div(tick.micros()), latency: 0s }
+  trial = Trial { workload: :flood, rate: 1_000_000, tick, link, max_throttle: 100, wait: 1h }
+  usual = trial.migrate_only()
+  stopped_at = usual.rounds.last_where(round => round.throttle < 100)?.ended_at
+    else panic("the first round isn't throttled")
+
+  result = trial.with_outages([(stopped_at, stopped_at + tick * 120)]).migrate_only()
+  expect result.outcome is :handed_over(_)
+  writes = result.plant.original.registers.writes_done - usual.plant.original.registers.writes_done
+  expect writes == (tick * 120 - throttled).micros()
+}

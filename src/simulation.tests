@@ -126,3 +126,20 @@ test "a run is as the plain version's, however the link comes and goes" (
   set_time_limit(120s)
   expect_plain_run(any_scenario_with_outages(workload, seed))
 }
+
+test "a run is as the plain version's when silences outlast the throttle" (
+  workload: Workload,
+  seed: u64,
+) {
+  set_time_limit(120s)
+  tick: Tick = sim.one_of([250ms, 300ms, 500ms, 1s])
+  expect_plain_run(Scenario {
+    ..small,
+    workload,
+    rate: Sim.below(200),
+    seed,
+    tick,
+    link: Link { megabits: 1, latency: 1ms, outages: any_outages(tick) },
+    wait_for_link: sim.one_of([1s, 2s, 1h]),
+  })
+}

@@ -173,7 +173,7 @@ fn migrate(
           return :link_failed_in_round(number, began_at, now)
         }
 
-        _ = plant.advance_logged(throttle, edit dirty)
+        _ = plant.advance_logged(if now - began_at >= 1s { 0 } else { throttle }, edit dirty)
         now += plant.tick
         continue
       }
