@@ -34,14 +34,18 @@ pub data Round {
 pub data Pause { began_at: Duration, length: Duration, pages: Size }
 
 // From the sending of the first unanswered message to that of the first answered one.
-pub data Silence { began_at: Duration, ended_at: Duration }
+pub data Silence {
+  began_at: Duration,
+  ended_at: Duration,
+  called_off: Pause? = none,  // If that's what it began with.
+}
 
 pub type Outcome =
   | handed_over(Pause)
   | tick_too_short(shortest_pause: Duration)  // Not even the control loop's own pages would fit.
   | guest_too_busy(Round)
   | link_failed_in_round(number: Int, sent_at: Duration, last_try: Duration)
-  | link_failed_in_pause(Pause)
+  | link_failed_in_pause(Pause, last_try: Duration)
 
 // Adds each round to `rounds` as it ends, and each silence to `silences`.
 pub fn migrate(
@@ -57,17 +61,17 @@ pub fn migrate(
   claim identical(plant.start, old plant.start) and plant.tick == old plant.tick
   claim if result is :handed_over(_) { plant.has_exact_copy() }
   claim (plant.selector == :spare) == (result is :handed_over(_))
-  claim if result is :handed_over(pause) | :link_failed_in_pause(pause) {
+  claim if result is :handed_over(pause) | :link_failed_in_pause(pause, _) {
     pause.length == plant.paused_for and pause.length < plant.tick
   }
 
   // The pause begins when it's said to, and lasts just as long as its pages take. Those are the
   // pages that were copied in it, unless the link lost them.
-  claim if result is :handed_over(pause) | :link_failed_in_pause(pause) {
+  claim if result is :handed_over(pause) | :link_failed_in_pause(pause, _) {
     pause.began_at == plant.tick * (plant.received.size - old plant.received.size)
       and is_timed_by_link(pause, link)
       and (pause.pages == pages_in_all(plant.copied)
-        or (result is :link_failed_in_pause(_) and plant.copied.is_empty()))
+        or (result is :link_failed_in_pause(_, _) and plant.copied.is_empty()))
   }
 
   // No tick has more pages than the link can carry in it, or a throttle above the limit.
@@ -85,7 +89,7 @@ pub fn migrate(
     link.is_down_in(sent_at, sent_at + plant.tick)
   }
 
-  claim if result is :link_failed_in_pause(pause) { is_down_for(pause, link) }
+  claim if result is :link_failed_in_pause(pause, _) { is_down_for(pause, link) }
 
   // It's never given up on if it's sure to fit, or once a round has left few enough pages.
   spec most_pages = (old plant).original.registers.most_pages_per_tick(old plant.tick, max_throttle)
@@ -114,7 +118,7 @@ pub fn migrate(
     ticks_before: plant.received.size,
   }
 
-  var number = 0
+  var number = 0, silences_before = silences.size
   plant.prepare_spare()
 
   loop {
@@ -139,7 +143,6 @@ pub fn migrate(
 
     // Such a guest only stalls if it writes a whole batch in each tick, so one page more will do.
     skips_state_page = is_sure_to_fit and policy.is_retrying()
-    silences_before = silences.size
     (sent, working_set) = match transfer.copy_round(
       edit plant,
       throttle,
@@ -163,8 +166,17 @@ pub fn migrate(
     }
 
     rounds.push(round)
+    silences_before = silences.size
     match round.decision {
-      :pause => return transfer.finish(edit plant, left)
+      :pause => {
+        pause = transfer.try_handover(edit plant, left)
+        if plant.selector == :spare { return :handed_over(pause) }
+
+        // The silence ends in the next round, and so interrupts it.
+        ended_at = transfer.wait_for_answer(edit plant, throttle, skips_state_page)
+          else return :link_failed_in_pause(pause, transfer.now(plant))
+        silences.push(Silence { began_at: pause.began_at, ended_at, called_off: pause })
+      }
       :give_up => return :guest_too_busy(round)
       :shorten | :copy_again | :throttle | :retry | :catch_up => {}
     }
@@ -349,23 +361,17 @@ fn Transfer.run_tick(edit self, edit plant: Plant, throttle: Throttle) -> Size {
 
 // Pauses the guest and sends the rest. The original waits only until the acknowledgment is due, so
 // the pause is as long if the link fails as if it doesn't.
-fn Transfer.finish(self, edit plant: Plant, left: Size) -> Outcome {
+fn Transfer.try_handover(self, edit plant: Plant, left: Size) -> Pause {
   proved require is_up_to_date(plant, @sweep.dirty)
   proved require left == @sweep.dirty.count()
   proved require fits_in_pause(@link, plant.tick, left)
-  claim if result is :handed_over(_) { plant.has_exact_copy() }
-  claim (plant.selector == :spare) == (result is :handed_over(_))
-  claim if result is :handed_over(pause) | :link_failed_in_pause(pause) {
-    pause.length == plant.paused_for
-      and pause.began_at == @now(plant)
-      and is_timed_by_link(pause, @link)
-      and (pause.pages == pages_in_all(plant.copied)
-        or (result is :link_failed_in_pause(_) and plant.copied.is_empty()))
-  }
-
-  claim if result is :handed_over(pause) { not is_down_for(pause, @link) }
-  claim result is :handed_over(_)
-    or (result is :link_failed_in_pause(pause) and is_down_for(pause, @link))
+  claim if plant.selector == :spare { plant.has_exact_copy() }
+  claim (plant.selector == :original) == is_down_for(result, @link)
+  claim result.length == plant.paused_for
+    and result.began_at == @now(plant)
+    and is_timed_by_link(result, @link)
+    and (result.pages == pages_in_all(plant.copied)
+      or (plant.selector == :original and plant.copied.is_empty()))
 
   pause = Pause { began_at: @now(plant), length: pause_length(@link, left), pages: left }
 
@@ -377,10 +383,12 @@ fn Transfer.finish(self, edit plant: Plant, left: Size) -> Outcome {
     plant.copy_registers()
   }
 
-  if fate is not :acknowledged { return :link_failed_in_pause(pause) }
-  proof current_pages_make_an_exact_copy(plant)
-  plant.hand_over()
-  :handed_over(pause)
+  if fate is :acknowledged {
+    proof current_pages_make_an_exact_copy(plant)
+    plant.hand_over()
+  }
+
+  pause
 }
 
 fn copy_pages(edit plant: Plant, groups: [Group]) {

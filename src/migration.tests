@@ -118,10 +118,10 @@ test "wherever the link is cut before the last acknowledgment, the original carr
     if cut_at > last_acknowledgment {
       expect result.outcome == :handed_over(pause)
     } else if cut_at >= pause.began_at {
-      expect result.outcome == :link_failed_in_pause(pause)
+      expect result.outcome == :link_failed_in_pause(pause, pause.began_at)
       if result.plant.spare.registers.job.workload == :database { whole_copies_left_idle += 1 }
     } else {
-      expect result.outcome is :link_failed_in_round(_, _, _) | :link_failed_in_pause(_)
+      expect result.outcome is :link_failed_in_round(_, _, _) | :link_failed_in_pause(_, _)
     }
   }
 
@@ -145,7 +145,7 @@ test "over a sound link, a guest moves if its throttled writes fit in a pause" (
   set_time_limit(120s)
   link = Link { megabits, latency: Int(latency) * 1us }
   outcome = Trial { pages, workload, rate, seed, link, max_throttle }.run().outcome
-  expect outcome is not :link_failed_in_round(_, _, _) | :link_failed_in_pause(_)
+  expect outcome is not :link_failed_in_round(_, _, _) | :link_failed_in_pause(_, _)
 
   // Each write dirties at most one page.
   most_written = 2 + (rate * (100 - max_throttle)).ceil_div(100 * 1000)
@@ -275,4 +275,30 @@ test "a silence keeps the job throttled for a second, rounded up to whole ticks"
   expect result.outcome is :handed_over(_)
   writes = result.plant.original.registers.writes_done - usual.plant.original.registers.writes_done
   expect writes == (tick * 120 - throttled).micros()
+}
+
+test "wherever a blip falls, the guest moves, and a pause that it touches is called off" {
+  set_time_limit(120s)
+  trial = Trial { pages: 40, wait: 2ms }
+  :handed_over(pause) = trial.run().outcome else panic("this guest can be moved")
+  last_acknowledgment = pause.began_at + pause.length - switch_time
+
+  for micros in 0..=last_acknowledgment.micros() {
+    start = micros * 1us
+    if micros % 20 != 0 and start != last_acknowledgment { continue }
+    result = trial.with_outages([(start, start + 1us)]).run()
+    expect result.outcome is :handed_over(_)
+    if start >= pause.began_at {
+      ended_at = pause.began_at + 1ms
+      expect result.silences == [Silence { began_at: pause.began_at, ended_at, called_off: pause }]
+    }
+  }
+}
+
+test "a wait that began with a pause is for that pause, whatever is tried later" {
+  trial = Trial { pages: 40, wait: 3500us }
+  :handed_over(pause) = trial.run().outcome else panic("this guest can be moved")
+  result = trial.with_outages([(pause.began_at, 1s)]).run()
+  expect result.outcome == :link_failed_in_pause(pause, pause.began_at + 3ms)
+  expect result.silences.is_empty()
 }

@@ -64,7 +64,8 @@ pub fn conclusion(summary: Summary, tick: Duration) -> Text {
 }
 
 fn silence_line(silence: Silence) -> Text {
-  "The link was silent from {silence.began_at} to {silence.ended_at}.\n"
+  pause = if silence.called_off is none { "" } else { ", and a pause was called off" }
+  "The link was silent from {silence.began_at} to {silence.ended_at}{pause}.\n"
 }
 
 fn outcome_text(outcome: Outcome, tick: Duration) -> Text {
@@ -85,7 +86,7 @@ fn outcome_text(outcome: Outcome, tick: Duration) -> Text {
     :link_failed_in_round(number, sent_at, _) => {
       "the link failed in round {number}, and the pages sent at {sent_at} weren't acknowledged"
     }
-    :link_failed_in_pause(pause) => {
+    :link_failed_in_pause(pause, _) => {
       "the link failed in the pause at {pause.began_at}, "
         + "which was called off after {milliseconds(pause.length)}"
     }
@@ -96,7 +97,12 @@ fn outcome_text(outcome: Outcome, tick: Duration) -> Text {
 
 // It's empty unless the original tried again after the message that the reason names.
 fn last_try_line(outcome: Outcome) -> Text {
-  :link_failed_in_round(_, first_try, last_try) = outcome else return ""
+  (first_try, last_try) = match outcome {
+    :link_failed_in_round(_, sent_at, last) => (sent_at, last)
+    :link_failed_in_pause(pause, last) => (pause.began_at, last)
+    :handed_over(_) | :tick_too_short(_) | :guest_too_busy(_) => return ""
+  }
+
   if last_try == first_try { return "" }
   "The link was still silent at {last_try}, the last try.\n"
 }

@@ -60,19 +60,27 @@ pub fn Guest.write(edit self) {
 
 fn below(limit: Size, random: u64) -> Size { Int(random.mul_high(u64(limit))) }
 
-data Plant { guest: Guest, furnace: Furnace, rate: Rate, tick: Tick, ticks: Size = 0 }
+data Plant {
+  guest: Guest,
+  furnace: Furnace,
+  rate: Rate,
+  tick: Tick,
+  ticks: Size = 0,
+  paused_for: Duration = 0s,
+}
 
 fn new_plant(scenario: Scenario) -> Plant {
   guest = boot(scenario.pages, scenario.workload, scenario.seed, scenario.tick)
   Plant { guest, furnace: Furnace.new(scenario.seed), rate: scenario.rate, tick: scenario.tick }
 }
 
-fn Plant.advance(edit self, throttle: Throttle = 0, paused_for: Duration = 0s) {
-  progress = @guest.partial_write + (@tick - paused_for).micros() * (100 - throttle) * @rate
+fn Plant.advance(edit self, throttle: Throttle = 0) {
+  progress = @guest.partial_write + (@tick - @paused_for).micros() * (100 - throttle) * @rate
   @guest.partial_write = progress % 100_000_000
   for _ in 0..progress / 100_000_000 { @guest.write() }
   @furnace.obey(control.step(edit @guest.memory, @furnace.read_sensors()), @tick)
   @ticks += 1
+  @paused_for = 0s
 }
 
 // Adds the pages that the tick wrote to `dirty`, and returns how many they are.
@@ -118,10 +126,7 @@ pub fn run(scenario: Scenario) -> Run {
   }
 
   ticks_after = scenario.after.micros().ceil_div(scenario.tick.micros())
-  paused_for = if outcome is :handed_over(p) | :link_failed_in_pause(p) { p.length } else { 0s }
-  for tick in 0..ticks_after {
-    plant.advance(0, if tick == 0 { paused_for } else { 0s })
-  }
+  for _ in 0..ticks_after { plant.advance() }
 
   var unmoved = new_plant(scenario)
   for _ in 0..plant.ticks { unmoved.advance() }
@@ -156,7 +161,7 @@ fn migrate(
   ) <= capacity
   var policy = Policy.new(spare.size, capacity, max_throttle, may_shorten: is_sure_to_fit)
   var dirty = BitSet.new().complement(spare.size), cursor = 0, now = 0s
-  var silent_since: Duration? = none
+  var silent_since: Duration? = none, called_off: Pause? = none
   plant.guest.memory.forget_written()
   loop {
     (number, throttle) = (rounds.size + 1, policy.throttle)
@@ -170,6 +175,7 @@ fn migrate(
         began_at = silent_since else now
         silent_since = began_at
         if now + plant.tick - began_at > scenario.wait_for_link {
+          if called_off is some(pause) { return :link_failed_in_pause(pause, now) }
           return :link_failed_in_round(number, began_at, now)
         }
 
@@ -179,7 +185,7 @@ fn migrate(
       }
 
       if silent_since.take() is some(began_at) {
-        silences.push(Silence { began_at, ended_at: now })
+        silences.push(Silence { began_at, ended_at: now, called_off: called_off.take() })
         is_interrupted = true
       }
 
@@ -202,19 +208,21 @@ fn migrate(
     round = Round { number, throttle, ended_at: now, sent, left, working_set, forecast, decision }
     rounds.push(round)
     if decision == :give_up { return :guest_too_busy(round) }
-    if decision == :pause { break }
-  }
+    if decision != :pause { continue }
 
-  pause = Pause {
-    began_at: now,
-    length: 100us + link.round_trip(dirty.count()),
-    pages: dirty.count(),
-  }
+    pause = Pause { began_at: now, length: 100us + link.round_trip(left), pages: left }
+    plant.paused_for = pause.length
+    fate = link.fate(now, left)
+    if fate != :lost {
+      for page in dirty.iter() { spare[page] = plant.guest.memory.pages[page] }
+    }
 
-  fate = link.fate(now, pause.pages)
-  if fate != :lost {
-    for page in dirty.iter() { spare[page] = plant.guest.memory.pages[page] }
-  }
+    if fate == :acknowledged { return :handed_over(pause) }
+    if plant.tick > scenario.wait_for_link { return :link_failed_in_pause(pause, now) }
 
-  if fate == :acknowledged { :handed_over(pause) } else { :link_failed_in_pause(pause) }
+    silent_since = now
+    called_off = pause
+    _ = plant.advance_logged(throttle, edit dirty)
+    now += plant.tick
+  }
 }
