@@ -150,3 +150,178 @@ test "each silence that ended has a line, and a wait that ran out gives its last
     expect result.exit_code == 1 and result.stdout.contains("each way\n{lines}")
   })
 }
+
+test "the report of a silence in the first round" with scenarios {
+  stdout = """
+    Guest: 65,536 pages of 4 KiB, a control tick every 10ms
+    Background job: database, 15,000 writes a second
+    Link: 1,000 Mbit/s, 0.1ms each way
+
+    round  ended at  throttle  pages sent  pages left  working set  pause forecast  next
+        1    2.700s        0%      65,560       5,752          150         5.226ms  interrupted: copy again
+        2    2.910s        0%       6,258       1,329          150         5.226ms  copy again
+        3    2.970s        0%       1,788         321          150         5.226ms  copy again
+        4    2.980s        0%         298         173          151         5.259ms  copy again, to shorten the pause
+        5    2.990s        0%         173         151          151         5.259ms  pause
+
+    The link was silent from 1s to 1.5s.
+    Moved at 2.99s, in a pause of 5.259ms for the last 151 pages.
+    At handover the spare's memory and registers equaled the original's.
+    The furnace got 499 commands: 399 from the original, then 100 from the spare.
+    They match a run with no migration. The glass is at 1448.7 C.
+    The background job made 74,771 of its usual 74,850 writes.
+
+    """
+  with_tool(() => {
+    result = run_command("--outage 1s+500ms --wait-for-link 5s")
+    expect result == CommandResult { stdout }
+  })
+}
+
+test "the report of a pause that's called off" with scenarios {
+  stdout = """
+    Guest: 65,536 pages of 4 KiB, a control tick every 10ms
+    Background job: database, 15,000 writes a second
+    Link: 1,000 Mbit/s, 0.1ms each way
+
+    round  ended at  throttle  pages sent  pages left  working set  pause forecast  next
+        1    2.200s        0%      65,560       5,498          150         5.226ms  copy again
+        2    2.400s        0%       5,960       1,288          150         5.226ms  copy again
+        3    2.450s        0%       1,490         447          149         5.193ms  copy again
+        4    2.470s        0%         591         150          151         5.259ms  pause
+        5    2.510s        0%         298         346          149         5.193ms  interrupted: copy again
+        6    2.530s        0%         494         148          149         5.193ms  pause
+
+    The link was silent from 2.47s to 2.5s, and a pause was called off.
+    Moved at 2.53s, in a pause of 5.160ms for the last 148 pages.
+    At handover the spare's memory and registers equaled the original's.
+    The furnace got 453 commands: 353 from the original, then 100 from the spare.
+    They match a run with no migration. The glass is at 1448.6 C.
+    The background job made 67,794 of its usual 67,950 writes.
+
+    """
+  with_tool(() => {
+    result = run_command("--outage 2.472s+25ms --wait-for-link 1s")
+    expect result == CommandResult { stdout }
+  })
+}
+
+test "the report of a long silence while the guest is throttled" with scenarios {
+  stdout = """
+    Guest: 65,536 pages of 4 KiB, a control tick every 10ms
+    Background job: camera, 60,000 writes a second
+    Link: 1,000 Mbit/s, 0.1ms each way
+
+    round  ended at  throttle  pages sent  pages left  working set  pause forecast  next
+        1    2.200s        0%      65,560      16,363          602        20.066ms  copy again
+        2    2.750s        0%      16,390      11,996          602        20.066ms  copy again
+        3    3.300s        0%      16,390      12,225          602        20.066ms  not shrinking: throttle
+        4    6.850s       76%      16,390       7,094          146         5.094ms  interrupted: copy again
+        5    7.310s       76%      13,574         146          146         5.094ms  pause
+
+    The link was silent from 3.5s to 6.5s.
+    Moved at 7.31s, in a pause of 5.094ms for the last 146 pages.
+    At handover the spare's memory and registers equaled the original's.
+    The furnace got 931 commands: 831 from the original, then 100 from the spare.
+    They match a run with no migration. The glass is at 1449.7 C.
+    The background job made 466,638 of its usual 558,600 writes.
+
+    """
+  with_tool(() => {
+    result = run_command("--workload camera --outage 3.5s+3s --wait-for-link 10s")
+    expect result == CommandResult { stdout }
+  })
+}
+
+test "the report of outages that overlap, and then a wait that runs out" with scenarios {
+  stdout = """
+    Guest: 65,536 pages of 4 KiB, a control tick every 10ms
+    Background job: database, 15,000 writes a second
+    Link: 1,000 Mbit/s, 0.1ms each way
+
+    round  ended at  throttle  pages sent  pages left  working set  pause forecast  next
+        1    2.250s        0%      65,560       5,510          150         5.226ms  interrupted: copy again
+
+    The link was silent from 500ms to 550ms.
+    Not moved: the link failed in round 2, and the pages sent at 2.42s weren't acknowledged.
+    The link was still silent at 2.47s, the last try.
+    The original carries on at full speed.
+    The furnace got 447 commands: 447 from the original, then 0 from the spare.
+    They match a run with no migration. The glass is at 1448.6 C.
+    The background job made 67,050 of its usual 67,050 writes.
+
+    """
+  with_tool(() => {
+    result = run_command(
+      "--outage 2.42s+100ms --outage 500ms+30ms --outage 520ms+30ms --wait-for-link 50ms"
+    )
+    expect result == CommandResult { exit_code: 1, stdout }
+  })
+}
+
+test "the report of a cut during the pause, with a wait" with scenarios {
+  stdout = """
+    Guest: 65,536 pages of 4 KiB, a control tick every 10ms
+    Background job: database, 15,000 writes a second
+    Link: 1,000 Mbit/s, 0.1ms each way
+
+    round  ended at  throttle  pages sent  pages left  working set  pause forecast  next
+        1    2.200s        0%      65,560       5,498          150         5.226ms  copy again
+        2    2.400s        0%       5,960       1,288          150         5.226ms  copy again
+        3    2.450s        0%       1,490         447          149         5.193ms  copy again
+        4    2.470s        0%         591         150          151         5.259ms  pause
+
+    Not moved: the link failed in the pause at 2.47s, which was called off after 5.226ms.
+    The link was still silent at 4.47s, the last try.
+    The original carries on at full speed.
+    The furnace got 647 commands: 647 from the original, then 0 from the spare.
+    They match a run with no migration. The glass is at 1448.9 C.
+    The background job made 96,971 of its usual 97,050 writes.
+
+    """
+  with_tool(() => {
+    result = run_command("--cut-link-at 2.472s --wait-for-link 2s")
+    expect result == CommandResult { exit_code: 1, stdout }
+  })
+}
+
+test "the report of an outage between two messages" with scenarios {
+  stdout = """
+    Guest: 16 pages of 4 KiB, a control tick every 10ms
+    Background job: database, 15,000 writes a second
+    Link: 1,000 Mbit/s, 0.1ms each way
+
+    round  ended at  throttle  pages sent  pages left  working set  pause forecast  next
+        1    0.010s        0%          16          11           11         0.662ms  pause
+
+    Moved at 10ms, in a pause of 0.662ms for the last 11 pages.
+    At handover the spare's memory and registers equaled the original's.
+    The furnace got 201 commands: 101 from the original, then 100 from the spare.
+    They match a run with no migration. The glass is at 1448.0 C.
+    The background job made 30,140 of its usual 30,150 writes.
+
+    """
+  with_tool(() => {
+    result = run_command("--memory 64K --outage 1ms+9ms")
+    expect result == CommandResult { stdout }
+  })
+}
+
+test "the report of a blip with no wait" with scenarios {
+  stdout = """
+    Guest: 65,536 pages of 4 KiB, a control tick every 10ms
+    Background job: database, 15,000 writes a second
+    Link: 1,000 Mbit/s, 0.1ms each way
+
+    Not moved: the link failed in round 1, and the pages sent at 1s weren't acknowledged.
+    The original carries on at full speed.
+    The furnace got 300 commands: 300 from the original, then 0 from the spare.
+    They match a run with no migration. The glass is at 1448.2 C.
+    The background job made 45,000 of its usual 45,000 writes.
+
+    """
+  with_tool(() => {
+    result = run_command("--outage 1s+1ms")
+    expect result == CommandResult { exit_code: 1, stdout }
+  })
+}

@@ -2,6 +2,7 @@ import sim
 import /test/plain
 import ./furnace { Furnace, Tick }
 import ./guest { Guest }
+import ./helpers { any_outages }
 import ./job { Job, Rate, Workload, min_pages }
 import ./outages { Outage, Outages }
 
@@ -160,11 +161,7 @@ fn Trial.migrate_only(self) -> Result {
   Result { outcome, rounds, silences, plant }
 }
 
-test "a guest whose writes just fill a pause moves, at any tick and size" (
-  workload: Workload,
-  seed: u64,
-) {
-  set_time_limit(120s)
+fn any_trial_that_just_fits(workload: Workload, seed: u64) -> Trial {
   tick: Tick = sim.one_of([1ms, 1300us, 10ms, 77_777us, 1s])
   capacity = 2 + Sim.below(sim.one_of([8, 100, 1000]))
   pages = min_pages + Sim.below(capacity * sim.one_of([1, 5, 80]))
@@ -177,17 +174,22 @@ test "a guest whose writes just fill a pause moves, at any tick and size" (
   rate = min(writes * 100_000_000 / (tick.micros() * (100 - max_throttle)), 200_000)
   expect plain.most_pages_per_tick(workload, pages, rate, tick, max_throttle) <= capacity
 
-  trial = Trial {
-    pages,
-    workload,
-    rate,
-    seed,
-    tick,
-    link: Link { megabits, latency },
-    max_throttle,
-  }
+  Trial { pages, workload, rate, seed, tick, link: Link { megabits, latency }, max_throttle }
+}
 
-  expect trial.migrate_only().outcome is :handed_over(_)
+test "a guest whose writes just fill a pause moves, at any tick and size" (
+  workload: Workload,
+  seed: u64,
+) {
+  set_time_limit(120s)
+  expect any_trial_that_just_fits(workload, seed).migrate_only().outcome is :handed_over(_)
+}
+
+test "such a guest moves through any outages that it can wait out" (workload: Workload, seed: u64) {
+  set_time_limit(120s)
+  trial = any_trial_that_just_fits(workload, seed)
+  link = Link { ..trial.link, outages: any_outages(trial.tick) }
+  expect Trial { ..trial, link, wait: 1h }.migrate_only().outcome is :handed_over(_)
 }
 
 test "a guest that writes a whole batch in each tick still moves" {
@@ -301,4 +303,17 @@ test "a wait that began with a pause is for that pause, whatever is tried later"
   result = trial.with_outages([(pause.began_at, 1s)]).run()
   expect result.outcome == :link_failed_in_pause(pause, pause.began_at + 3ms)
   expect result.silences.is_empty()
+}
+
+test "the rules hold for a guest whose every message may be lost, in any round or pause" (
+  workload: Workload,
+  seed: u64,
+  blips: Set<u8>,
+) {
+  set_time_limit(120s)
+  spans = blips.map(blip => (Int(blip) * 70us, Int(blip) * 70us + 1us))
+  trial = Trial { pages: 20 + Sim.below(40), workload, seed, wait: sim.one_of([1ms, 1s]) }
+  result = trial.with_outages(spans).run()
+  expect result.outcome is not :guest_too_busy(_)
+  if trial.wait == 1s { expect result.outcome is :handed_over(_) }
 }

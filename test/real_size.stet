@@ -6,6 +6,7 @@ import /src/guest { Guest }
 import /src/job { Job, Workload }
 import /src/link { Link }
 import /src/migration { Round, Silence, migrate }
+import /src/outages { Outage, Outages }
 import ./plain
 import /src/plant { Plant }
 import /src/replay
@@ -71,6 +72,14 @@ fn main() -> u8 {
   // The last region isn't full here, and the cut leaves the spare's pages stale or blank.
   database = usual(:database)
   scenarios.push(Scenario { ..database, pages: 65_601, link: Link { ..database.link, cut_at: 1s } })
+
+  // The first outage loses the acknowledgment of a pause, and the second is in the next round.
+  outages = Outages.new([Outage { start: 2475.1ms, end: 2.6s }, Outage { start: 2.62s, end: 4s }])
+  scenarios.push(Scenario {
+    ..database,
+    link: Link { ..database.link, outages },
+    wait_for_link: 2s,
+  })
 
   // This camera makes more laps between two copies than the replay takes at a time.
   scenarios.push(Scenario { ..usual(:camera), pages: 4001, before: 3s })

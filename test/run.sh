@@ -42,3 +42,9 @@ expect 0 'equaled the original' --memory 8M --workload flood --max-throttle 100
 expect 1 'own pages need a pause' --workload flood --before 10h --bandwidth 5
 expect 1 'the link failed in round 1' --workload flood --before 10h --cut-link-at 10ms
 expect 1 'Not moved: at a throttle of 99%' --workload flood --before 10h
+
+# The longest wait has 3,600,000 tries, which stay quick with a large guest or very many outages.
+expect 1 'still silent at 3601s' --memory 64G --workload idle --tick 1ms --cut-link-at 1s --wait-for-link 1h
+blips=$(seq -f '--outage=%.0fms+60ms' 1000 50 1000950)
+# shellcheck disable=SC2086
+expect 0 'silent from 1s to 1001.01s' --workload idle --tick 1ms --wait-for-link 1h $blips
