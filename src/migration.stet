@@ -8,8 +8,10 @@
 // each tick, until one is answered or its wait runs out.
 import ./control
 import ./dirty_log { DirtyLog }
+import ./furnace { Tick }
 import ./guest { Throttle }
 import ./link { Link }
+import ./outages { any_touches }
 import ./page_set { Group, PageSet, group_pages, pages_in_all }
 import ./plant { Plant, current_pages_make_an_exact_copy }
 import ./policy { Decision, Policy }
@@ -61,15 +63,18 @@ pub fn migrate(
   claim identical(plant.start, old plant.start) and plant.tick == old plant.tick
   claim if result is :handed_over(_) { plant.has_exact_copy() }
   claim (plant.selector == :spare) == (result is :handed_over(_))
+
+  // The last pause is shorter than a tick, and lasts just as long as its pages take.
   claim if result is :handed_over(pause) | :link_failed_in_pause(pause, _) {
-    pause.length == plant.paused_for and pause.length < plant.tick
+    pause.length < plant.tick and is_timed_by_link(pause, link)
   }
 
-  // The pause begins when it's said to, and lasts just as long as its pages take. Those are the
-  // pages that were copied in it, unless the link lost them.
-  claim if result is :handed_over(pause) | :link_failed_in_pause(pause, _) {
-    pause.began_at == plant.tick * (plant.received.size - old plant.received.size)
-      and is_timed_by_link(pause, link)
+  // If the migration ends in a pause, that's when and how long it's said to be. Its pages are those
+  // that were copied in it, unless the link lost them.
+  claim if result is :handed_over(pause) | :link_failed_in_pause(pause, _)
+      and (result is :handed_over(_) or wait < plant.tick) {
+    pause.began_at == time_since(old plant, plant)
+      and pause.length == plant.paused_for
       and (pause.pages == pages_in_all(plant.copied)
         or (result is :link_failed_in_pause(_, _) and plant.copied.is_empty()))
   }
@@ -83,22 +88,29 @@ pub fn migrate(
   claim if result is :guest_too_busy(round) { round.throttle == max_throttle }
 
   // A guest is handed over only if the link was up from the last message until its acknowledgment
-  // was back, and a link is never blamed for a message that it was up for.
+  // was back. A link is only said to have failed once the whole wait has run out.
   claim if result is :handed_over(pause) { not is_down_for(pause, link) }
-  claim if result is :link_failed_in_round(_, sent_at, _) {
-    link.is_down_in(sent_at, sent_at + plant.tick)
+  claim if result is :link_failed_in_round(_, sent_at, last_try) {
+    last_try == time_since(old plant, plant)
+      and is_waited_out(link, plant.tick, wait, sent_at, last_try)
   }
 
-  claim if result is :link_failed_in_pause(pause, _) { is_down_for(pause, link) }
+  claim if result is :link_failed_in_pause(pause, last_try) {
+    last_try == time_since(old plant, plant)
+      and is_down_for(pause, link)
+      and is_waited_out(link, plant.tick, wait, pause.began_at, last_try)
+  }
 
-  // It's never given up on if it's sure to fit, or once a round has left few enough pages.
+  claim every silence in silences[old silences.size..] { is_real(silence, link, plant.tick, wait) }
+
+  // It's never given up on if it's sure to fit, or once a round has left few enough pages, unless
+  // an outage came in the next tick.
   spec most_pages = (old plant).original.registers.most_pages_per_tick(old plant.tick, max_throttle)
   claim (result is :tick_too_short(_))
     == not fits_in_pause(link, plant.tick, control.pages_written_per_tick)
   claim if result is :guest_too_busy(_) {
-    not fits_in_pause(link, plant.tick, most_pages) and every round in rounds[old rounds.size..] {
-      not fits_in_pause(link, plant.tick, round.left)
-    }
+    not fits_in_pause(link, plant.tick, most_pages)
+      and every round in rounds[old rounds.size..] { had_no_chance(round, link, plant.tick) }
   }
 
   capacity = link.pages_within(plant.tick - switch_time - 1us)
@@ -125,18 +137,27 @@ pub fn migrate(
     // This is why the last message is enough to make the copy exact.
     invariant is_up_to_date(plant, transfer.sweep.dirty)
     invariant every round in rounds[old rounds.size..] { round.throttle <= max_throttle }
+    invariant old silences.size <= silences_before <= silences.size
+    invariant every silence in silences[old silences.size..] {
+      is_real(silence, link, plant.tick, wait)
+    }
 
     // This is why it only gives up on a guest that never fitted, and wasn't sure to.
     invariant if is_sure_to_fit {
       policy.throttle < max_throttle
+        or silences.size > silences_before
         or transfer.sweep.dirty.count() <= max(policy.smallest_left, capacity)
     } else {
-      not policy.may_shorten and every round in rounds[old rounds.size..] {
-        not fits_in_pause(link, plant.tick, round.left)
-      }
+      not policy.may_shorten
+        and every round in rounds[old rounds.size..] { had_no_chance(round, link, plant.tick) }
     }
 
-    decreases policy.patience()
+    // An interrupted round may restore the policy's patience, but the outages come to an end.
+    decreases (
+      transfer.outages_left(plant),
+      Int(silences.size > silences_before),
+      policy.patience(),
+    )
 
     number += 1
     throttle = policy.throttle
@@ -185,6 +206,17 @@ pub fn migrate(
 
 fn pause_length(link: Link, pages: Size) -> Duration { switch_time + link.round_trip(pages) }
 
+spec fn time_since(earlier: Plant, plant: Plant) -> Duration {
+  plant.tick * (plant.received.size - earlier.received.size)
+}
+
+// Durations are clamped, so this isn't plain algebra.
+proof fn ticks_add_up(tick: Tick, earlier: Size, later: Size) {
+  claim tick * (earlier + later) == tick * earlier + tick * later
+  claim tick * (earlier + later + 1) == tick * earlier + tick * (later + 1)
+  claim tick * (earlier + later + 1) == tick * (earlier + later) + tick
+}
+
 // The pause has to end before the next tick, and not on it.
 spec fn fits_in_pause(link: Link, tick: Duration, pages: Int) -> Bool {
   link.can_carry(pages, tick - switch_time - 1us)
@@ -200,14 +232,50 @@ spec fn is_timed_by_link(pause: Pause, link: Link) -> Bool {
   link.can_carry(pause.pages, time) and not link.can_carry(pause.pages, time - 1us)
 }
 
-// What's true just after each tick: the original drives, and the spare has every page but these.
+// Whether it left too many pages for a pause, or an outage got in the way of one.
+spec fn had_no_chance(round: Round, link: Link, tick: Duration) -> Bool {
+  not fits_in_pause(link, tick, round.left)
+    or any_touches(link.outages.in_order, round.ended_at, round.ended_at + tick)
+}
+
+// Whether the link was down in the tick of every try that the wait allows.
+spec fn is_waited_out(
+  link: Link,
+  tick: Tick,
+  wait: Wait,
+  first_try: Duration,
+  last_try: Duration,
+) -> Bool {
+  last_try == first_try + tick * (wait / tick) and every tries in 0..=wait / tick {
+    link.is_down_in(first_try + tick * tries, first_try + tick * tries + tick)
+  }
+}
+
+// Whether it began with an outage, and ended within the wait and with the link up.
+spec fn is_real(silence: Silence, link: Link, tick: Tick, wait: Wait) -> Bool {
+  (began_at, ended_at) = (silence.began_at, silence.ended_at)
+  any_touches(link.outages.in_order, began_at, began_at + tick)
+    and began_at + tick <= ended_at <= began_at + wait
+    and not link.is_down_in(ended_at, ended_at)
+    and if silence.called_off is some(pause) {
+      pause.began_at == began_at
+        and pause.length < tick
+        and is_timed_by_link(pause, link)
+        and is_down_for(pause, link)
+    }
+}
+
+// The original drives, and the spare has every page but these.
+spec fn is_tracked(plant: Plant, dirty: PageSet) -> Bool {
+  plant.selector == :original and plant.original.has_logged_nothing() and lacks_only(plant, dirty)
+}
+
+// What's true just after each tick.
 spec fn is_up_to_date(plant: Plant, dirty: PageSet) -> Bool {
-  plant.selector == :original
+  is_tracked(plant, dirty)
     and plant.paused_for == 0s
     and plant.copied.is_empty()
-    and plant.original.has_logged_nothing()
     and dirty.has(control.state_page)
-    and lacks_only(plant, dirty)
 }
 
 // The state page is left out, since it's written at every tick.
@@ -231,6 +299,20 @@ fn Transfer.now(self, plant: Plant) -> Duration {
   plant.tick * (plant.received.size - @ticks_before)
 }
 
+// The microseconds until the last outage is over.
+spec fn Transfer.outages_left(self, plant: Plant) -> Int {
+  last = @link.outages.in_order.last() else return 0
+  max(last.end.micros() - @now(plant).micros(), 0)
+}
+
+// Whether they differ only in their progress through the pages.
+spec fn Transfer.is_same_as(self, earlier: Transfer) -> Bool {
+  identical(@link, earlier.link)
+    and @wait == earlier.wait
+    and @ticks_before == earlier.ticks_before
+    and @sweep.dirty.words.size == earlier.sweep.dirty.words.size
+}
+
 type RoundEnd =
   | copied(sent: Size, working_set: Size)  // These count only the ticks whose batch was answered.
   | silent_since(Duration)                 // The wait ran out.
@@ -243,13 +325,23 @@ fn Transfer.copy_round(
   edit silences: List<Silence>,
 ) -> RoundEnd {
   proved require is_up_to_date(plant, @sweep.dirty)
-  proved require @link.round_trip(1) <= plant.tick
+  proved require @link.round_trip(1) <= plant.tick and @ticks_before <= plant.received.size
   claim terminates
   claim is_up_to_date(plant, @sweep.dirty)
-  claim if result is :silent_since(sent_at) { @link.is_down_in(sent_at, sent_at + plant.tick) }
-  claim plant.selector == :original and is_same_guest(plant, old plant) and @link == old @link
+  claim is_same_guest(plant, old plant) and @is_same_as(old self)
+  claim plant.received.size >= old plant.received.size
+  claim if result is :silent_since(sent_at) {
+    is_waited_out(@link, plant.tick, @wait, sent_at, @now(plant))
+  }
 
-  claim @ticks_before == old @ticks_before
+  claim silences.size >= old silences.size and silences[..old silences.size] == old silences
+  claim every silence in silences[old silences.size..] {
+    is_real(silence, @link, plant.tick, @wait)
+  }
+
+  claim @outages_left(plant) + Int(silences.size > old silences.size)
+    <= (old self).outages_left(old plant)
+
   claim before Plant.advance(ticking, applied) {
     (old @link).can_carry(pages_in_all(ticking.copied), ticking.tick)
       and (applied == throttle or (applied == 0 and ticking.copied.is_empty()))
@@ -268,6 +360,13 @@ fn Transfer.copy_round(
   loop {
     // The spare has every page that isn't dirty.
     invariant is_up_to_date(plant, @sweep.dirty)
+    invariant silences.size >= old silences.size and silences[..old silences.size] == old silences
+    invariant every silence in silences[old silences.size..] {
+      is_real(silence, @link, plant.tick, @wait)
+    }
+
+    invariant @outages_left(plant) + Int(silences.size > old silences.size)
+      <= (old self).outages_left(old plant)
     invariant if silences.size == old silences.size and most_pages <= batch_limit {
       @sweep.dirty.count() <= max((old @sweep.dirty).count(), most_pages)
     }
@@ -292,6 +391,10 @@ fn Transfer.copy_round(
 // Whether the round's next batch is acknowledged, if it's sent now. One that isn't changes nothing,
 // so it's never taken from the sweep.
 fn Transfer.is_batch_answered(self, plant: Plant, skips_state_page: Bool) -> Bool {
+  spec pages = min(@link.pages_within(plant.tick), @sweep.dirty.count() - Int(skips_state_page))
+  proved require @sweep.dirty.has(control.state_page)
+  claim result == not @link.is_down_in(@now(plant), @now(plant) + @link.round_trip(pages))
+
   (now, limit) = (@now(plant), @link.pages_within(plant.tick))
 
   // Counting the dirty pages is slow, and only matters if the link goes down during this tick.
@@ -308,10 +411,59 @@ fn Transfer.wait_for_answer(
   throttle: Throttle,
   skips_state_page: Bool,
 ) -> Duration? {
-  proved require is_up_to_date(plant, @sweep.dirty)
+  spec began_at = (old self).now(old plant)
+  proved require is_tracked(plant, @sweep.dirty) and @link.round_trip(1) <= plant.tick
+  proved require @link.can_carry(pages_in_all(plant.copied), plant.tick)
+  proved require @ticks_before <= plant.received.size
+  proved require @link.is_down_in(@now(plant), @now(plant) + plant.tick)
+  claim terminates
+  claim is_same_guest(plant, old plant)
+    and @is_same_as(old self)
+    and @sweep.cursor == old @sweep.cursor
+  claim plant.received.size >= old plant.received.size
+  claim if @wait < plant.tick {
+    result is none and identical(plant, old plant) and identical(self, old self)
+  } else {
+    is_up_to_date(plant, @sweep.dirty)
+  }
+
+  claim if result is some(ended_at) {
+    ended_at == @now(plant)
+      and @is_batch_answered(plant, skips_state_page)
+      and is_real(Silence { began_at, ended_at }, @link, plant.tick, @wait)
+      and @outages_left(plant) < (old self).outages_left(old plant)
+  } else {
+    is_waited_out(@link, plant.tick, @wait, began_at, @now(plant))
+      and @outages_left(plant) <= (old self).outages_left(old plant)
+  }
+
+  claim before Plant.advance(ticking, applied) {
+    (old @link).can_carry(pages_in_all(ticking.copied), ticking.tick)
+      and (applied == throttle or (applied == 0 and ticking.copied.is_empty()))
+  }
+
+  // The job isn't held back for more than a second, rounded up to whole ticks.
+  claim before Plant.advance(ticking, applied) {
+    ticks_done = ticking.received.size - (old plant).received.size
+    applied == if ticks_done < 1_000_000.ceil_div(ticking.tick.micros()) { throttle } else { 0 }
+  }
 
   for ticks in 0..@wait / plant.tick {
+    invariant plant.received.size == (old plant).received.size + ticks
+    invariant is_same_guest(plant, old plant) and @is_same_as(old self)
+    invariant if ticks == 0 {
+      identical(plant, old plant) and identical(self, old self)
+    } else {
+      is_up_to_date(plant, @sweep.dirty)
+    }
+
+    invariant @now(plant) == began_at + plant.tick * ticks
+    invariant every tries in 0..=ticks {
+      @link.is_down_in(began_at + plant.tick * tries, began_at + plant.tick * tries + plant.tick)
+    }
+
     _ = @run_tick(edit plant, if plant.tick * ticks < throttled_silence { throttle } else { 0 })
+    proof ticks_add_up(plant.tick, (old plant).received.size - @ticks_before, ticks)
     if @is_batch_answered(plant, skips_state_page) { return @now(plant) }
   }
 
@@ -320,12 +472,15 @@ fn Transfer.wait_for_answer(
 
 fn Transfer.send_batch(edit self, edit plant: Plant, limit: Size, skips_state_page: Bool) -> Batch {
   proved require is_up_to_date(plant, @sweep.dirty)
-  proved require limit > 0 and @link.can_carry(limit, plant.tick)
+  proved require limit > 0 and limit == @link.pages_within(plant.tick)
+  proved require @is_batch_answered(plant, skips_state_page)
   claim terminates
   claim identical(plant.original, old plant.original) and plant.tick == old plant.tick
-  claim plant.selector == :original and plant.paused_for == 0s and @link == old @link
-  claim @sweep.dirty.words.size == (old @sweep.dirty).words.size
-  claim @ticks_before == old @ticks_before
+  claim plant.selector == :original and plant.paused_for == 0s and @is_same_as(old self)
+
+  // Pages only count as sent if the link was up until they were acknowledged.
+  claim not @link.is_down_in(@now(plant), @now(plant) + @link.round_trip(result.size))
+
   claim lacks_only(plant, @sweep.dirty) and pages_in_all(plant.copied) == result.size <= limit
   claim @sweep.dirty.count() == max((old @sweep.dirty).count() - Int(skips_state_page) - limit, 0)
   claim result.ends_round
@@ -346,14 +501,15 @@ fn Transfer.send_batch(edit self, edit plant: Plant, limit: Size, skips_state_pa
 // Runs the guest up to just after the next tick, and returns how many pages it wrote.
 fn Transfer.run_tick(edit self, edit plant: Plant, throttle: Throttle) -> Size {
   spec most_pages = (old plant).original.registers.most_pages_per_tick(old plant.tick, throttle)
-  proved require plant.selector == :original and plant.paused_for == 0s
-  proved require plant.original.has_logged_nothing() and lacks_only(plant, @sweep.dirty)
+  proved require is_tracked(plant, @sweep.dirty)
   claim terminates
   claim is_up_to_date(plant, @sweep.dirty) and is_same_guest(plant, old plant)
-  claim @sweep.dirty.count() <= (old @sweep.dirty).count() + most_pages
-  claim @sweep.dirty.words.size == (old @sweep.dirty).words.size
-  claim @sweep.cursor == old @sweep.cursor and @link == old @link
-  claim @ticks_before == old @ticks_before
+  claim if old plant.paused_for == 0s {
+    @sweep.dirty.count() <= (old @sweep.dirty).count() + most_pages
+  }
+
+  claim @is_same_as(old self) and @sweep.cursor == old @sweep.cursor
+  claim plant.received.size == (old plant).received.size + 1
 
   plant.advance(throttle)
   plant.collect_written(edit @log, edit @sweep.dirty)
@@ -365,9 +521,16 @@ fn Transfer.try_handover(self, edit plant: Plant, left: Size) -> Pause {
   proved require is_up_to_date(plant, @sweep.dirty)
   proved require left == @sweep.dirty.count()
   proved require fits_in_pause(@link, plant.tick, left)
-  claim if plant.selector == :spare { plant.has_exact_copy() }
+  claim is_same_guest(plant, old plant) and plant.received.size == (old plant).received.size
+  claim if plant.selector == :spare {
+    plant.has_exact_copy()
+  } else {
+    is_tracked(plant, @sweep.dirty)
+  }
+
   claim (plant.selector == :original) == is_down_for(result, @link)
   claim result.length == plant.paused_for
+    and result.pages == left
     and result.began_at == @now(plant)
     and is_timed_by_link(result, @link)
     and (result.pages == pages_in_all(plant.copied)

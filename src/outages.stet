@@ -40,7 +40,13 @@ pub fn Outages.new(given: [Outage]) -> Outages {
   }
 
   var in_order = List<Outage>()
-  for outage in given.sorted_by(each => each.start) {
+  sorted = given.sorted_by(each => each.start)
+  for at, outage in sorted {
+    invariant every kept in in_order { sorted[..at].has(kept) }
+    invariant every seen in sorted[..at] {
+      in_order.any(kept => kept.start <= seen.start and seen.end <= kept.end)
+    }
+
     if in_order.last() is some(previous) and outage.end <= previous.end { continue }
     in_order.push(outage)
   }

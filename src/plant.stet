@@ -99,11 +99,10 @@ pub fn Plant.advance(edit self, throttle: Throttle) {
 
   claim @original.memory.has_logged_changes_since(old @original.memory)
   claim @paused_for == 0s and @tick == old @tick and @copied.is_empty() and @journal == old @journal
-  claim if @selector == :original
-      and (old @original).has_logged_nothing()
-      and old @paused_for == 0s {
+  claim if @selector == :original and (old @original).has_logged_nothing() {
     writes = @original.registers.writes_done - @original.writes_collected
-    0 <= writes <= @original.registers.most_writes(@tick, throttle)
+    0 <= writes
+      and (old @paused_for > 0s or writes <= @original.registers.most_writes(@tick, throttle))
       and @original.memory.has_logged_pair_with(control.state_page)
   }
 
