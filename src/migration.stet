@@ -136,7 +136,6 @@ pub fn migrate(
   loop {
     // This is why the last message is enough to make the copy exact.
     invariant is_up_to_date(plant, transfer.sweep.dirty)
-    invariant every round in rounds[old rounds.size..] { round.throttle <= max_throttle }
     invariant old silences.size <= silences_before <= silences.size
     invariant every silence in silences[old silences.size..] {
       is_real(silence, link, plant.tick, wait)
@@ -360,10 +359,6 @@ fn Transfer.copy_round(
   loop {
     // The spare has every page that isn't dirty.
     invariant is_up_to_date(plant, @sweep.dirty)
-    invariant silences.size >= old silences.size and silences[..old silences.size] == old silences
-    invariant every silence in silences[old silences.size..] {
-      is_real(silence, @link, plant.tick, @wait)
-    }
 
     invariant @outages_left(plant) + Int(silences.size > old silences.size)
       <= (old self).outages_left(old plant)
