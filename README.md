@@ -32,22 +32,37 @@ It exits with 0 if the controller moved, 1 if the original carries on, and 2 for
 | `--workload flood` | Even 1% of its writes outrun the link, so it stays | 15 ms |
 | `--workload flood --max-throttle 100` | The background job is stopped, and it moves | 60 ms |
 | `--cut-link-at 2.472s` | The link fails during the pause, and the original resumes in time | 1 ms |
+| `--outage 1s+500ms --wait-for-link 5s` | The link drops for half a second, and the first round goes on from where it was | 5 ms |
 | `--bandwidth 5` | Not even the control loop's own pages fit in a pause | 1 ms |
 | `--memory 4G` | It moves in six rounds, and the run needs 7 MiB | 40 ms |
 
 The workloads are `idle`, `historian` (appends to a log), `database` (a few hot pages and many cold ones), `camera` (rewrites frame buffers) and `flood` (writes everywhere).
+
+## When the link drops
+`--outage START+LENGTH` takes the link down for a while, and may be given many times. `--cut-link-at` takes it down for good. By default, one unanswered message ends the migration. With `--wait-for-link`, of up to an hour, the original tries again after each tick, and keeps all that was acknowledged:
+
+    $ out/furnace-migrate --outage 2.472s+25ms --wait-for-link 1s
+    ...
+        4    2.470s        0%         591         150          151         5.259ms  pause
+        5    2.510s        0%         298         346          149         5.193ms  interrupted: copy again
+        6    2.530s        0%         494         148          149         5.193ms  pause
+
+    The link was silent from 2.47s to 2.5s, and a pause was called off.
+    Moved at 2.53s, in a pause of 5.160ms for the last 148 pages.
+
+Each silence has the whole wait. A second into one, the background job gets its full speed back until the link answers, and the backlog that builds up is never a reason to throttle it harder or to give up. NOTES.md has the exact rules.
 
 ## How it runs
 The rounds only need to know which pages are written, and the background job's writes can be worked out from their numbers. So a run has two parts:
 1. **The migration** runs tick by tick on a dirty log. The control loop's four pages are written and copied at once. For the job's pages, a journal notes which were sent, and after how many writes.
 2. **The replay** takes each of the job's pages through its history, on all cores. It boots the page, makes each write and each copy to the spare in their order, and compares the two. Then it drops the page, so neither memory is held whole.
 
-The replay is only run after a handover, and takes time for every write since the guest was booted. The job's writes after the handover, in a migration that fails, and in the run with no migration are counted but not made, since nothing reads them.
+The replay is only run after a handover, and takes time for every write since the guest was booted, including those made while the link was silent. The job's writes after the handover, in a migration that fails, and in the run with no migration are counted but not made, since nothing reads them.
 
 Most runs need a few MiB. To replay them, `database` and `flood` need two bytes or more for each write, and once their writes outnumber memory's words, they hold both memories whole. Short of that, but past two billion writes, each core also holds up to 1/64 of the guest's size. The journal takes about 0.05% of the guest's size, and more with each round. Each tick takes about 35 bytes.
 
 ## What's proved
-These hold for any guest, link and tick, barring a panic. Most are claims on `migrate` (src/migration.stet) and `Plant` (src/plant.stet).
+These hold for any guest, link, tick, outages and wait, barring a panic. Most are claims on `migrate` (src/migration.stet) and `Plant` (src/plant.stet).
 
 **The copy**
 - At handover, the spare's registers and every word of its memory equal the original's.
@@ -58,13 +73,16 @@ These hold for any guest, link and tick, barring a panic. Most are claims on `mi
 - It gets one command at each tick, from the selected machine, while the other machine stands still. Once the spare has driven it, the original never does again.
 
 **The pause and the link**
-- The pause begins at a tick and is shorter than one, even if the link fails during it. Its length is 100us plus the link's time for the pages that it reports. Just that many were copied in it, or none if the link lost them.
+- Every pause begins at a tick and is shorter than one, even if it's called off. Its length is 100us plus the link's time for its pages. In the pause of a handover, just as many were copied as it reports.
 - No tick copies more pages than the link can carry in it. No throttle, applied or reported, is above `--max-throttle`.
-- There's no handover unless the link lasted until the last acknowledgment was back, and with no handover the original stays selected. A link is only reported as failed if it was cut by the time that the original stopped waiting.
+- There's no handover unless the link was up from the last message's sending until its acknowledgment was back, and with no handover the original stays selected. Likewise, a batch is only copied if the link was up until its acknowledgment was back.
+- A link is only reported as failed if the whole wait ran out, and it was down at some moment in the tick of every try. The last try is the latest that the wait allows, and the migration ends there.
+- Each silence that's reported had an outage in its first tick, and ended within the wait, with the link up. That none is left out of the report is only tested.
+- While the original waits for an answer, the job has its throttle for one second, rounded up to whole ticks, and none after that. That's a claim on the function that does the waiting, `wait_for_answer`. That the throttle comes back afterward is only tested.
 
 **How it ends**
 - Every migration ends.
-- Over a sound link it ends in a handover, if the most pages that the guest can write in a tick, at the highest throttle, fit in a pause. That's at most the control loop's two and one for each write. The lower count that's used for `historian` and `camera` is proved to be enough, and only tested not to be more than they need.
+- Unless a wait runs out, it ends in a handover if the most pages that the guest can write in a tick, at the highest throttle, fit in a pause. That's at most the control loop's two and one for each write. The lower count that's used for `historian` and `camera` is proved to be enough, and only tested not to be more than they need.
 - Over a sound link, it also ends in a handover if any round reports few enough pages left for a pause. That this count isn't too high is only tested.
 
 The proofs stop at what `migrate` is given and returns, and at the two comparisons below. Passing it the options and making the report from its results are only tested, and so is that a run doesn't panic.
@@ -73,7 +91,8 @@ The proofs stop at what `migrate` is given and returns, and at the two compariso
 If there's a handover, the command compares the two machines, word for word, as they were at that moment. However the migration ended, it then runs the furnace again with no migration, and compares every command. It panics if anything differs. Both comparisons are proved to pass, so they only guard against a fault in the compiler or the computer.
 
 ## What's only tested
-- The report's numbers, and every byte of both memories when the migration ends, equal those of a plain version that makes each write and copy as it happens (test/plain.stet). The tests try that on generated guests of up to about 600 pages, and test/real_size.stet on each workload at 65,536.
+- The report's numbers, and every byte of both memories when the migration ends, equal those of a plain version that makes each write and copy as it happens (test/plain.stet). The tests try that on generated guests of up to about 600 pages, with and without outages, and test/real_size.stet on each workload at 65,536.
+- Which rounds count as interrupted. Given that, it's proved that such a round never raises the throttle or gives up.
 - The working set, the forecast, each round's counts of pages sent and left, how hard to throttle, how many writes that leaves the job, and that the throttle is lifted afterward.
 - The furnace's physics, and that the controller holds its temperature.
 - The speed, though test/run.sh only notices a run that takes over a minute, and the memory that a guest of 64 GiB takes (slow/large_guest.sh, which is run by hand).
