@@ -44,7 +44,7 @@ pub data Silence {
 
 pub type Outcome =
   | handed_over(Pause)
-  | tick_too_short(shortest_pause: Duration)  // Not even the control loop's own pages would fit.
+  | nothing_fits(shortest_pause: Duration)  // Not even the control loop's own pages would fit.
   | guest_too_busy(Round)
   | link_failed_in_round(number: Int, sent_at: Duration, last_try: Duration)
   | link_failed_in_pause(Pause, last_try: Duration)
@@ -106,7 +106,7 @@ pub fn migrate(
   // It's never given up on if it's sure to fit, or once a round has left few enough pages, unless
   // an outage came in the next tick.
   spec most_pages = (old plant).original.registers.most_pages_per_tick(old plant.tick, max_throttle)
-  claim (result is :tick_too_short(_))
+  claim (result is :nothing_fits(_))
     == not fits_in_pause(link, plant.tick, control.pages_written_per_tick)
   claim if result is :guest_too_busy(_) {
     not fits_in_pause(link, plant.tick, most_pages)
@@ -115,7 +115,7 @@ pub fn migrate(
 
   capacity = link.pages_within(plant.tick - switch_time - 1us)
   if capacity < control.pages_written_per_tick {
-    return :tick_too_short(pause_length(link, control.pages_written_per_tick))
+    return :nothing_fits(pause_length(link, control.pages_written_per_tick))
   }
 
   page_count = plant.page_count()

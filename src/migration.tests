@@ -99,7 +99,7 @@ test "a guest that can't be throttled enough stays, and gets its full speed back
 test "a pause has to end before the next tick, and not on it" {
   // The control loop's two pages take 1,000us in all here, and then 999us.
   too_slow = Trial { workload: :idle, link: Link { megabits: 100, latency: 119us } }.run()
-  expect too_slow.outcome == :tick_too_short(1ms) and too_slow.rounds.is_empty()
+  expect too_slow.outcome == :nothing_fits(1ms) and too_slow.rounds.is_empty()
 
   just_enough = Trial { workload: :idle, link: Link { megabits: 101, latency: 121us } }.run()
   expect just_enough.outcome is :handed_over(pause) and pause.length == 998us

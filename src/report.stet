@@ -75,7 +75,7 @@ fn outcome_text(outcome: Outcome, tick: Duration) -> Text {
         + "for the last {pause.pages.with_noun("page")}.\n"
         + "At handover the spare's memory and registers equaled the original's."
     }
-    :tick_too_short(shortest_pause) => {
+    :nothing_fits(shortest_pause) => {
       "the control loop's own pages need a pause of {milliseconds(shortest_pause)}, "
         + "and a tick is {tick}"
     }
@@ -100,7 +100,7 @@ fn last_try_line(outcome: Outcome) -> Text {
   (first_try, last_try) = match outcome {
     :link_failed_in_round(_, sent_at, last) => (sent_at, last)
     :link_failed_in_pause(pause, last) => (pause.began_at, last)
-    :handed_over(_) | :tick_too_short(_) | :guest_too_busy(_) => return ""
+    :handed_over(_) | :nothing_fits(_) | :guest_too_busy(_) => return ""
   }
 
   if last_try == first_try { return "" }

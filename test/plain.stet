@@ -154,7 +154,7 @@ fn migrate(
 ) -> Outcome {
   (link, max_throttle) = (scenario.link, scenario.max_throttle)
   capacity = link.pages_within(plant.tick - 101us)
-  if capacity < 2 { return :tick_too_short(100us + link.round_trip(2)) }
+  if capacity < 2 { return :nothing_fits(100us + link.round_trip(2)) }
 
   is_sure_to_fit = most_pages_per_tick(
     plant.guest.workload, spare.size, plant.rate, plant.tick, max_throttle,
