@@ -36,7 +36,7 @@ pub fn Link.round_trip(self, pages: Size) -> Duration {
 
 // The most pages whose round trip takes no longer than `time`, or 0 if not even one's does.
 pub fn Link.pages_within(self, time: Duration) -> Size {
-  require 0s <= time <= 1s
+  require -1s <= time <= 1s
   claim every pages in 1..1 << 32 { (pages <= result) == (@round_trip(pages) <= time) }
   claim every pages: Size { pages == 0 or (pages <= result) == @can_carry(pages, time) }
 

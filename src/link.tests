@@ -6,7 +6,7 @@ test "a round trip, worked by hand" {
   // Ten pages and a header are 328,832 bits.
   expect gigabit.round_trip(10) == 329us + 200us
   expect gigabit.pages_within(529us) == 10 and gigabit.pages_within(528us) == 9
-  expect gigabit.pages_within(150us) == 0
+  expect gigabit.pages_within(150us) == 0 and gigabit.pages_within(-99us) == 0
 }
 
 fn fate_if_cut_at(time: Duration) -> Fate { Link { ..gigabit, cut_at: time }.fate(1ms, 10) }

@@ -21,6 +21,7 @@ const switch_time = 100us     // To suspend the guest, throw the selector and re
 const throttled_silence = 1s  // After this much of a silence, the job runs at full speed.
 
 pub type Wait = Duration where 0s <= it <= 1h, "has to be from 0s to 1h"
+pub type MaxPause = Duration where 1us <= it <= 1s, "has to be from 1us to 1s"
 
 pub data Round {
   number: Int,
@@ -54,6 +55,7 @@ pub fn migrate(
   edit plant: Plant,
   link: Link,
   max_throttle: Throttle,
+  max_pause: MaxPause?,
   wait: Wait,
   edit rounds: List<Round>,
   edit silences: List<Silence>,
@@ -107,13 +109,15 @@ pub fn migrate(
   // an outage came in the next tick.
   spec most_pages = (old plant).original.registers.most_pages_per_tick(old plant.tick, max_throttle)
   claim (result is :nothing_fits(_))
-    == not fits_in_pause(link, plant.tick, control.pages_written_per_tick)
+    == not fits_in_pause(link, plant.tick, max_pause, control.pages_written_per_tick)
   claim if result is :guest_too_busy(_) {
-    not fits_in_pause(link, plant.tick, most_pages)
-      and every round in rounds[old rounds.size..] { had_no_chance(round, link, plant.tick) }
+    not fits_in_pause(link, plant.tick, max_pause, most_pages)
+      and every round in rounds[old rounds.size..] {
+        had_no_chance(round, link, plant.tick, max_pause)
+      }
   }
 
-  capacity = link.pages_within(plant.tick - switch_time - 1us)
+  capacity = link.pages_within(longest_pause(plant.tick, max_pause) - switch_time)
   if capacity < control.pages_written_per_tick {
     return :nothing_fits(pause_length(link, control.pages_written_per_tick))
   }
@@ -147,8 +151,9 @@ pub fn migrate(
         or silences.size > silences_before
         or transfer.sweep.dirty.count() <= max(policy.smallest_left, capacity)
     } else {
-      not policy.may_shorten
-        and every round in rounds[old rounds.size..] { had_no_chance(round, link, plant.tick) }
+      not policy.may_shorten and every round in rounds[old rounds.size..] {
+        had_no_chance(round, link, plant.tick, max_pause)
+      }
     }
 
     // An interrupted round may restore the policy's patience, but the outages come to an end.
@@ -203,6 +208,11 @@ pub fn migrate(
   }
 }
 
+// Whatever the operator accepts, a pause has to end before the next tick.
+fn longest_pause(tick: Tick, max_pause: MaxPause?) -> Duration {
+  if max_pause is some(limit) and limit < tick { limit } else { tick - 1us }
+}
+
 fn pause_length(link: Link, pages: Size) -> Duration { switch_time + link.round_trip(pages) }
 
 spec fn time_since(earlier: Plant, plant: Plant) -> Duration {
@@ -216,9 +226,10 @@ proof fn ticks_add_up(tick: Tick, earlier: Size, later: Size) {
   claim tick * (earlier + later + 1) == tick * (earlier + later) + tick
 }
 
-// The pause has to end before the next tick, and not on it.
-spec fn fits_in_pause(link: Link, tick: Duration, pages: Int) -> Bool {
+// The pause has to end before the next tick, and not on it. It may be exactly as long as the limit.
+spec fn fits_in_pause(link: Link, tick: Duration, max_pause: MaxPause?, pages: Int) -> Bool {
   link.can_carry(pages, tick - switch_time - 1us)
+    and if max_pause is some(limit) { link.can_carry(pages, limit - switch_time) }
 }
 
 // Whether the link is down at some moment from the last message until its acknowledgment is due.
@@ -232,8 +243,8 @@ spec fn is_timed_by_link(pause: Pause, link: Link) -> Bool {
 }
 
 // Whether it left too many pages for a pause, or an outage got in the way of one.
-spec fn had_no_chance(round: Round, link: Link, tick: Duration) -> Bool {
-  not fits_in_pause(link, tick, round.left)
+spec fn had_no_chance(round: Round, link: Link, tick: Duration, max_pause: MaxPause?) -> Bool {
+  not fits_in_pause(link, tick, max_pause, round.left)
     or any_touches(link.outages.in_order, round.ended_at, round.ended_at + tick)
 }
 
@@ -515,7 +526,7 @@ fn Transfer.run_tick(edit self, edit plant: Plant, throttle: Throttle) -> Size {
 fn Transfer.try_handover(self, edit plant: Plant, left: Size) -> Pause {
   proved require is_up_to_date(plant, @sweep.dirty)
   proved require left == @sweep.dirty.count()
-  proved require fits_in_pause(@link, plant.tick, left)
+  proved require fits_in_pause(@link, plant.tick, max_pause: none, pages: left)
   claim is_same_guest(plant, old plant) and plant.received.size == (old plant).received.size
   claim if plant.selector == :spare {
     plant.has_exact_copy()

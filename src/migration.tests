@@ -17,6 +17,7 @@ data Trial {
   tick: Tick = 1ms,
   link: Link = small_link,
   max_throttle: Throttle = 99,
+  max_pause: MaxPause? = none,
   wait: Wait = 0s,
 }
 
@@ -31,8 +32,13 @@ data Result { outcome: Outcome, rounds: List<Round>, silences: List<Silence>, pl
 fn Trial.run(self) -> Result {
   var plant = @plant(), rounds = List<Round>(), silences = List<Silence>()
   plant.run_for(@tick * 2)
-  outcome = migrate(edit plant, @link, @max_throttle, @wait, edit rounds, edit silences)
+  outcome = migrate(edit plant, @link, @max_throttle, @max_pause, @wait, edit rounds, edit silences)
   expect plant.paused_for < @tick and rounds.all(round => round.throttle <= @max_throttle)
+  if @max_pause is some(limit) {
+    expect plant.paused_for <= limit
+    expect silences.filter_map(silence => silence.called_off).all(pause => pause.length <= limit)
+    if outcome is :link_failed_in_pause(pause, _) { expect pause.length <= limit }
+  }
 
   has_moved = outcome is :handed_over(_)
   if has_moved {
@@ -105,6 +111,26 @@ test "a pause has to end before the next tick, and not on it" {
   expect just_enough.outcome is :handed_over(pause) and pause.length == 998us
 }
 
+test "a pause may be exactly as long as the operator accepts, and no longer" {
+  trial = Trial { workload: :idle, max_pause: 303us }
+  expect trial.run().outcome is :handed_over(pause) and pause.length == 303us
+
+  // Up to 100us, there's no time even to suspend and resume.
+  result = Trial { ..trial, max_pause: each(1us, 99us, 100us, 302us) }.run()
+  expect result.outcome == :nothing_fits(303us) and result.rounds.is_empty()
+}
+
+test "a limit of a tick or more changes nothing" {
+  trial = each(
+    Trial { workload: :camera, rate: 40_000 },
+    Trial { workload: :camera, rate: 40_000, max_throttle: 40 },
+    Trial { workload: :idle, link: Link { megabits: 100, latency: 119us } },
+  )
+
+  (usual, limited) = (trial.run(), Trial { ..trial, max_pause: each(1ms, 1001us, 1s) }.run())
+  expect limited.outcome == usual.outcome and limited.rounds == usual.rounds
+}
+
 test "wherever the link is cut before the last acknowledgment, the original carries on" {
   set_time_limit(120s)
   trial = Trial { pages: 40 }
@@ -157,7 +183,7 @@ test "over a sound link, a guest moves if its throttled writes fit in a pause" (
 // Leaves out the replay and the run with no migration, so it's quick at any size.
 fn Trial.migrate_only(self) -> Result {
   var plant = @plant(), rounds = List<Round>(), silences = List<Silence>()
-  outcome = migrate(edit plant, @link, @max_throttle, @wait, edit rounds, edit silences)
+  outcome = migrate(edit plant, @link, @max_throttle, @max_pause, @wait, edit rounds, edit silences)
   Result { outcome, rounds, silences, plant }
 }
 
@@ -190,6 +216,21 @@ test "such a guest moves through any outages that it can wait out" (workload: Wo
   trial = any_trial_that_just_fits(workload, seed)
   link = Link { ..trial.link, outages: any_outages(trial.tick) }
   expect Trial { ..trial, link, wait: 1h }.migrate_only().outcome is :handed_over(_)
+}
+
+test "a guest whose writes just fill the operator's pause moves, however large the batches are" (
+  workload: Workload,
+  seed: u64,
+) {
+  set_time_limit(120s)
+  trial = any_trial_that_just_fits(workload, seed)
+  megabits = min(trial.link.megabits * sim.one_of([1, 2, 20]), 1_000_000)
+  link = Link { ..trial.link, megabits, outages: any_outages(trial.tick) }
+  pages =
+    plain.most_pages_per_tick(workload, trial.pages, trial.rate, trial.tick, trial.max_throttle)
+  max_pause = 100us + link.round_trip(pages)
+  outcome = Trial { ..trial, link, max_pause, wait: 1h }.migrate_only().outcome
+  expect outcome is :handed_over(pause) and pause.length <= max_pause
 }
 
 test "a guest that writes a whole batch in each tick still moves" {
@@ -315,5 +356,28 @@ test "the rules hold for a guest whose every message may be lost, in any round o
   trial = Trial { pages: 20 + Sim.below(40), workload, seed, wait: sim.one_of([1ms, 1s]) }
   result = trial.with_outages(spans).run()
   expect result.outcome is not :guest_too_busy(_)
+  if trial.wait == 1s { expect result.outcome is :handed_over(_) }
+}
+
+test "no pause is longer than the operator accepts, even one that's called off" (
+  workload: Workload,
+  seed: u64,
+  blips: Set<u8>,
+) {
+  set_time_limit(120s)
+  spans = blips.map(blip => (Int(blip) * 70us, Int(blip) * 70us + 1us))
+
+  // These leave room for the three pages that the guest writes in a tick at the highest throttle.
+  max_pause = 344us + Sim.below(700) * 1us
+  trial = Trial {
+    pages: 20 + Sim.below(40),
+    workload,
+    seed,
+    max_pause,
+    wait: sim.one_of([1ms, 1s]),
+  }
+
+  result = trial.with_outages(spans).run()
+  expect result.outcome is not :guest_too_busy(_) | :nothing_fits(_)
   if trial.wait == 1s { expect result.outcome is :handed_over(_) }
 }

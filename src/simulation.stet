@@ -3,7 +3,7 @@ import ./furnace { Furnace, Tick }
 import ./guest { Guest, Throttle }
 import ./job { Job, PageCount, Rate, Workload }
 import ./link { Link }
-import ./migration { Outcome, Round, Silence, Wait, migrate }
+import ./migration { MaxPause, Outcome, Round, Silence, Wait, migrate }
 import ./plant { Plant, Received, follows_loop }
 
 pub data Scenario {
@@ -14,6 +14,7 @@ pub data Scenario {
   tick: Tick,
   link: Link,
   max_throttle: Throttle,
+  max_pause: MaxPause? = none,
   wait_for_link: Wait = 0s,
   before: Duration,  // How long the furnace runs before the migration,
   after: Duration,   // and after it.
@@ -71,7 +72,15 @@ fn Scenario.run_with_migration(
 
   var plant = @boot()
   plant.run_for(@before)
-  outcome = migrate(edit plant, @link, @max_throttle, @wait_for_link, edit rounds, edit silences)
+  outcome = migrate(
+    edit plant,
+    @link,
+    @max_throttle,
+    @max_pause,
+    @wait_for_link,
+    edit rounds,
+    edit silences,
+  )
 
   if outcome is :handed_over(_) {
     // This is where the job's pages are written and copied.

@@ -101,6 +101,7 @@ fn expect_plain_run(scenario: Scenario) {
     edit plant,
     scenario.link,
     scenario.max_throttle,
+    scenario.max_pause,
     scenario.wait_for_link,
     edit rounds,
     edit silences,
@@ -125,6 +126,20 @@ test "a run is as the plain version's, however the link comes and goes" (
 ) {
   set_time_limit(120s)
   expect_plain_run(any_scenario_with_outages(workload, seed))
+}
+
+test "a run is as the plain version's, whatever pause the operator accepts" (
+  workload: Workload,
+  seed: u64,
+) {
+  set_time_limit(120s)
+  scenario = if Sim.below(2) == 0 {
+    any_scenario(workload, seed)
+  } else {
+    any_scenario_with_outages(workload, seed)
+  }
+
+  expect_plain_run(Scenario { ..scenario, max_pause: (1 + Sim.below(1500)) * 1us })
 }
 
 test "a run is as the plain version's when silences outlast the throttle" (

@@ -153,7 +153,11 @@ fn migrate(
   edit silences: List<Silence>,
 ) -> Outcome {
   (link, max_throttle) = (scenario.link, scenario.max_throttle)
-  capacity = link.pages_within(plant.tick - 101us)
+  var capacity = link.pages_within(plant.tick - 101us)
+  if scenario.max_pause is some(limit) {
+    while capacity > 0 and 100us + link.round_trip(capacity) > limit { capacity -= 1 }
+  }
+
   if capacity < 2 { return :nothing_fits(100us + link.round_trip(2)) }
 
   is_sure_to_fit = most_pages_per_tick(

@@ -41,6 +41,7 @@ fn compare(scenario: Scenario) -> Text? {
     edit plant,
     scenario.link,
     scenario.max_throttle,
+    scenario.max_pause,
     scenario.wait_for_link,
     edit rounds,
     edit silences,
