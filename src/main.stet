@@ -6,7 +6,7 @@ import ./guest { Throttle }
 import ./job { PageCount, Rate, Workload, max_pages, min_pages }
 import ./link { Latency, Link, Megabits }
 import ./memory { page_bytes }
-import ./migration { Wait }
+import ./migration { MaxPause, Wait }
 import ./outages { Outage, Outages }
 import ./report
 import ./simulation { Scenario }
@@ -24,6 +24,7 @@ data Options {
   outages: List<Outage>,  // take it down for a while, as in 1s+500ms
   wait_for_link: Wait = 0s,  // how long to keep trying each time that it goes silent, up to 1h
   max_throttle: Throttle = 99,  // the most that the background job may be slowed, in percent
+  max_pause: MaxPause?,  // the longest pause that's accepted, from 1us to 1s
   before: Duration = 1s,  // how long the furnace runs before the migration
   after: Duration = 1s,  // how long it runs afterward
   seed: u64 = 1,  // chooses memory's contents, the writes and the sensors' noise
@@ -69,6 +70,7 @@ fn Options.scenario(self) -> Scenario {
       outages: Outages.new(@outages),
     },
     max_throttle: @max_throttle,
+    max_pause: @max_pause,
     wait_for_link: @wait_for_link,
     before: @before,
     after: @after,
@@ -82,6 +84,6 @@ fn main() -> u8 {
 
   summary = scenario.run()
   if not summary.rounds.is_empty() { Console.print(report.rounds_table(summary.rounds)) }
-  Console.print(report.conclusion(summary, scenario.tick))
+  Console.print(report.conclusion(summary, scenario))
   if summary.outcome is :handed_over(_) { 0 } else { 1 }
 }

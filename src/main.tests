@@ -39,6 +39,14 @@ test "each reason to stay is given, with exit code 1" with scenarios {
       "at a throttle of 10%, the 56 pages left can't cross within a tick of 1ms",
     ),
     (
+      "--max-pause 1us",
+      "the control loop's own pages need a pause of 0.367ms, and the most allowed is 0.001ms",
+    ),
+    (
+      "--workload camera --max-throttle 10 --max-pause 500us",
+      "at a throttle of 10%, the 56 pages left can't cross within a pause of 0.5ms",
+    ),
+    (
       "--cut-link-at 3ms",
       "the link failed in round 1, and the pages sent at 3ms weren't acknowledged",
     ),
@@ -80,6 +88,10 @@ test "an option that's out of range is refused, with exit code 2" with scenarios
     ("--bandwidth", "0"),
     ("--latency", "2s"),
     ("--max-throttle", "101"),
+    ("--max-pause", "0s"),
+    ("--max-pause", "-1us"),
+    ("--max-pause", "1.000001s"),
+    ("--max-pause", "2"),
     ("--rate", "-1"),
     ("--workload", "mining"),
     ("--before", "-1s"),
@@ -323,5 +335,35 @@ test "the report of a blip with no wait" with scenarios {
   with_tool(() => {
     result = run_command("--outage 1s+1ms")
     expect result == CommandResult { exit_code: 1, stdout }
+  })
+}
+
+test "the help lists --max-pause" with scenarios {
+  with_tool(() => {
+    expect run_command("--help").stdout.contains("--max-pause TIME")
+  })
+}
+
+test "a limit that's longer than a tick only adds its line to the report" with scenarios {
+  options = each("--workload camera", "--workload camera --max-throttle 10", "--latency 1ms")
+  with_tool(() => {
+    usual = run_small(options)
+    stdout = usual.stdout.replace("each way\n", "each way\nPause: at most 1s\n")
+    expect run_small("{options} --max-pause 1s") == CommandResult { ..usual, stdout }
+  })
+}
+
+test "a refusal names the tick only if the limit would have allowed the pause" with scenarios {
+  // Both need more than a tick: the control loop's own pages 2.167ms, and the camera's 2.140ms.
+  (options, ending) = each(
+    ("--latency 1ms --max-pause 2166us", "and the most allowed is 2.166ms.\n"),
+    ("--latency 1ms --max-pause 2167us", "and a tick is 1ms.\n"),
+    ("--workload camera --max-throttle 10 --max-pause 2139us", "within a pause of 2.139ms.\n"),
+    ("--workload camera --max-throttle 10 --max-pause 2140us", "within a tick of 1ms.\n"),
+  )
+
+  with_tool(() => {
+    result = run_small(options)
+    expect result.exit_code == 1 and result.stdout.contains(ending)
   })
 }

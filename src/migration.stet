@@ -213,7 +213,7 @@ fn longest_pause(tick: Tick, max_pause: MaxPause?) -> Duration {
   if max_pause is some(limit) and limit < tick { limit } else { tick - 1us }
 }
 
-fn pause_length(link: Link, pages: Size) -> Duration { switch_time + link.round_trip(pages) }
+pub fn pause_length(link: Link, pages: Size) -> Duration { switch_time + link.round_trip(pages) }
 
 spec fn time_since(earlier: Plant, plant: Plant) -> Duration {
   plant.tick * (plant.received.size - earlier.received.size)

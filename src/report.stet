@@ -1,17 +1,18 @@
 // Words what the command prints.
 import unicode
 import ./memory { page_bytes }
-import ./migration { Outcome, Round, Silence }
+import ./migration { Outcome, Round, Silence, pause_length }
 import ./policy { Decision }
 import ./simulation { Scenario, Summary }
 
 pub fn introduction(scenario: Scenario) -> Text {
   link = scenario.link
+  pause_line = if scenario.max_pause is some(limit) { "Pause: at most {limit}\n" } else { "" }
   """
     Guest: {scenario.pages.with_noun("page")} of {page_bytes / 1024} KiB, a control tick every {scenario.tick}
     Background job: {scenario.workload}, {scenario.rate.with_noun("write")} a second
     Link: {link.megabits.with_commas()} Mbit/s, {link.latency} each way
-
+    {pause_line}
     """
 }
 
@@ -49,14 +50,14 @@ table next_step(decision: Decision) -> Str {
   :catch_up   => "interrupted: copy again"
 }
 
-pub fn conclusion(summary: Summary, tick: Duration) -> Text {
+pub fn conclusion(summary: Summary, scenario: Scenario) -> Text {
   ticks = summary.ticks_on_original + summary.ticks_on_spare
   original = summary.ticks_on_original.with_commas()
   spare = summary.ticks_on_spare.with_commas()
   writes = summary.writes.with_commas()
   silences = summary.silences.map(silence => silence_line(silence)).join("")
   """
-    {silences}{outcome_text(summary.outcome, tick)}
+    {silences}{outcome_text(summary.outcome, scenario)}
     The furnace got {ticks.with_noun("command")}: {original} from the original, then {spare} from the spare.
     They match a run with no migration. The glass is at {summary.glass_celsius.to_fixed(1)} C.
     The background job made {writes} of its usual {summary.writes_without_migration.with_noun("write")}.
@@ -68,7 +69,7 @@ fn silence_line(silence: Silence) -> Text {
   "The link was silent from {silence.began_at} to {silence.ended_at}{pause}.\n"
 }
 
-fn outcome_text(outcome: Outcome, tick: Duration) -> Text {
+fn outcome_text(outcome: Outcome, scenario: Scenario) -> Text {
   reason = match outcome {
     :handed_over(pause) => {
       return "Moved at {pause.began_at}, in a pause of {milliseconds(pause.length)} "
@@ -76,12 +77,21 @@ fn outcome_text(outcome: Outcome, tick: Duration) -> Text {
         + "At handover the spare's memory and registers equaled the original's."
     }
     :nothing_fits(shortest_pause) => {
-      "the control loop's own pages need a pause of {milliseconds(shortest_pause)}, "
-        + "and a tick is {tick}"
+      obstacle = match exceeded_limit(shortest_pause, scenario) {
+        some(limit) => "the most allowed is {limit}"
+        none => "a tick is {scenario.tick}"
+      }
+
+      "the control loop's own pages need a pause of {milliseconds(shortest_pause)}, and {obstacle}"
     }
     :guest_too_busy(round) => {
+      obstacle = match exceeded_limit(pause_length(scenario.link, round.left), scenario) {
+        some(limit) => "a pause of {limit}"
+        none => "a tick of {scenario.tick}"
+      }
+
       "at a throttle of {round.throttle}%, the {round.left.with_noun("page")} left "
-        + "can't cross within a tick of {tick}"
+        + "can't cross within {obstacle}"
     }
     :link_failed_in_round(number, sent_at, _) => {
       "the link failed in round {number}, and the pages sent at {sent_at} weren't acknowledged"
@@ -93,6 +103,12 @@ fn outcome_text(outcome: Outcome, tick: Duration) -> Text {
   }
 
   "Not moved: {reason}.\n{last_try_line(outcome)}The original carries on at full speed."
+}
+
+// The operator's limit, if this pause is longer. If it isn't, only the tick can be in its way.
+fn exceeded_limit(pause: Duration, scenario: Scenario) -> Duration? {
+  limit = try scenario.max_pause
+  if pause > limit { limit } else { none }
 }
 
 // It's empty unless the original tried again after the message that the reason names.
