@@ -82,6 +82,9 @@ fn main() -> u8 {
     wait_for_link: 2s,
   })
 
+  // This one is throttled only to shorten its pause.
+  scenarios.push(Scenario { ..database, max_pause: 2ms })
+
   // This camera makes more laps between two copies than the replay takes at a time.
   scenarios.push(Scenario { ..usual(:camera), pages: 4001, before: 3s })
 

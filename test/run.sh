@@ -35,6 +35,10 @@ expect 0 'made 3,527,801 of its usual 4,414,800' --memory 512M --workload camera
 expect 1 'the 53,177 pages left' --memory 512M --workload flood
 expect 0 'equaled the original' --memory 4G
 
+# A tight limit on the pause takes more rounds, which stay quick with a large guest.
+expect 0 'in a pause of 0.367ms' --memory 4G --max-throttle 100 --max-pause 367us
+expect 1 "can't cross within a pause of 0.367ms" --memory 4G --max-pause 367us
+
 # These writes are too many to replay in one stage.
 expect 0 'equaled the original' --memory 8M --workload flood --max-throttle 100
 
