@@ -71,6 +71,16 @@ pub fn migrate(
     pause.length < plant.tick and is_timed_by_link(pause, link)
   }
 
+  // The guest never stands still for longer than the operator accepts, even in a pause that's
+  // called off, and no longer pause is reported.
+  claim before Plant.pause(pausing, length) {
+    if max_pause is some(limit) { pausing.paused_for + length <= limit }
+  }
+
+  claim if result is :handed_over(pause) | :link_failed_in_pause(pause, _) {
+    if max_pause is some(limit) { pause.length <= limit }
+  }
+
   // If the migration ends in a pause, that's when and how long it's said to be. Its pages are those
   // that were copied in it, unless the link lost them.
   claim if result is :handed_over(pause) | :link_failed_in_pause(pause, _)
@@ -534,6 +544,12 @@ fn Transfer.try_handover(self, edit plant: Plant, left: Size) -> Pause {
     is_tracked(plant, @sweep.dirty)
   }
 
+  // The pause is no longer than its pages need.
+  claim before Plant.pause(pausing, length) {
+    pausing.paused_for == 0s and not (old @link).can_carry(left, length - switch_time - 1us)
+  }
+
+  claim result.length < plant.tick and @link.can_carry(pages_in_all(plant.copied), plant.tick)
   claim (plant.selector == :original) == is_down_for(result, @link)
   claim result.length == plant.paused_for
     and result.pages == left
