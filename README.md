@@ -38,6 +38,18 @@ It exits with 0 if the controller moved, 1 if the original carries on, and 2 for
 
 The workloads are `idle`, `historian` (appends to a log), `database` (a few hot pages and many cold ones), `camera` (rewrites frame buffers) and `flood` (writes everywhere).
 
+## Limiting the pause
+By default, a pause only has to end before the next tick. If the plant can't stand still for that long, `--max-pause`, from 1us to 1s, gives the longest pause to accept. The background job is throttled to get there:
+
+    $ out/furnace-migrate --max-pause 2ms
+    ...
+        5    2.480s        0%         150         152          152         5.291ms  not shrinking: throttle
+        6    2.490s       84%         152          26           26         1.155ms  pause
+
+    Moved at 2.49s, in a pause of 1.155ms for the last 26 pages.
+
+If that isn't enough, the original carries on. The option can only shorten the pause: whatever it allows, a pause still ends before the next tick.
+
 ## When the link drops
 `--outage START+LENGTH` takes the link down for a while, and may be given many times. `--cut-link-at` takes it down for good. By default, one unanswered message ends the migration. With `--wait-for-link`, of up to an hour, the original tries again after each tick, and keeps all that was acknowledged:
 
@@ -62,7 +74,7 @@ The replay is only run after a handover, and takes time for every write since th
 Most runs need a few MiB. To replay them, `database` and `flood` need two bytes or more for each write, and once their writes outnumber memory's words, they hold both memories whole. Short of that, but past two billion writes, each core also holds up to 1/64 of the guest's size. The journal takes about 0.05% of the guest's size, and more with each round. Each tick takes about 35 bytes.
 
 ## What's proved
-These hold for any guest, link, tick, outages and wait, barring a panic. Most are claims on `migrate` (src/migration.stet) and `Plant` (src/plant.stet).
+These hold for any guest, link, tick, limit on the pause, outages and wait, barring a panic. Most are claims on `migrate` (src/migration.stet) and `Plant` (src/plant.stet).
 
 **The copy**
 - At handover, the spare's registers and every word of its memory equal the original's.
@@ -74,6 +86,7 @@ These hold for any guest, link, tick, outages and wait, barring a panic. Most ar
 
 **The pause and the link**
 - Every pause begins at a tick and is shorter than one, even if it's called off. Its length is 100us plus the link's time for its pages. In the pause of a handover, just as many were copied as it reports.
+- No pause is longer than `--max-pause`, even if it's called off.
 - No tick copies more pages than the link can carry in it. No throttle, applied or reported, is above `--max-throttle`.
 - There's no handover unless the link was up from the last message's sending until its acknowledgment was back, and with no handover the original stays selected. Likewise, a batch is only copied if the link was up until its acknowledgment was back.
 - A link is only reported as failed if the whole wait ran out, and it was down at some moment in the tick of every try. The last try is the latest that the wait allows, and the migration ends there.
@@ -81,7 +94,10 @@ These hold for any guest, link, tick, outages and wait, barring a panic. Most ar
 - While the original waits for an answer, the job has its throttle for one second, rounded up to whole ticks, and none after that. That's a claim on the function that does the waiting, `wait_for_answer`. That the throttle comes back afterward is only tested.
 
 **How it ends**
+
+Pages fit in a pause if it would be shorter than a tick, and no longer than any `--max-pause`.
 - Every migration ends.
+- It's refused at the start if the control loop's own two pages don't fit in a pause, and only then.
 - Unless a wait runs out, it ends in a handover if the most pages that the guest can write in a tick, at the highest throttle, fit in a pause. That's at most the control loop's two and one for each write. The lower count that's used for `historian` and `camera` is proved to be enough, and only tested not to be more than they need.
 - Over a sound link, it also ends in a handover if any round reports few enough pages left for a pause. That this count isn't too high is only tested.
 
@@ -91,7 +107,7 @@ The proofs stop at what `migrate` is given and returns, and at the two compariso
 If there's a handover, the command compares the two machines, word for word, as they were at that moment. However the migration ended, it then runs the furnace again with no migration, and compares every command. It panics if anything differs. Both comparisons are proved to pass, so they only guard against a fault in the compiler or the computer.
 
 ## What's only tested
-- The report's numbers, and every byte of both memories when the migration ends, equal those of a plain version that makes each write and copy as it happens (test/plain.stet). The tests try that on generated guests of up to about 600 pages, with and without outages, and test/real_size.stet on each workload at 65,536.
+- The report's numbers, and every byte of both memories when the migration ends, equal those of a plain version that makes each write and copy as it happens (test/plain.stet). The tests try that on generated guests of up to about 600 pages, with and without outages and a limit on the pause, and test/real_size.stet on each workload at 65,536.
 - Which rounds count as interrupted. Given that, it's proved that such a round never raises the throttle or gives up.
 - The working set, the forecast, each round's counts of pages sent and left, how hard to throttle, how many writes that leaves the job, and that the throttle is lifted afterward.
 - The furnace's physics, and that the controller holds its temperature.
