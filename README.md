@@ -62,7 +62,7 @@ If that isn't enough, the original carries on. The option can only shorten the p
     The link was silent from 2.47s to 2.5s, and a pause was called off.
     Moved at 2.53s, in a pause of 5.160ms for the last 148 pages.
 
-Each silence has the whole wait. A second into one, the background job gets its full speed back until the link answers, and the backlog that builds up is never a reason to throttle it harder or to give up. NOTES.md has the exact rules.
+Each silence has the whole wait. A second into one, the background job gets its full speed back until the link answers. The round that a silence interrupts never throttles the job harder or gives up, but later rounds can, if they clear its backlog too slowly. NOTES.md has the exact rules.
 
 ## How it runs
 The rounds only need to know which pages are written, and the background job's writes can be worked out from their numbers. So a run has two parts:
@@ -78,28 +78,30 @@ These hold for any guest, link, tick, limit on the pause, outages and wait, barr
 
 **The copy**
 - At handover, the spare's registers and every word of its memory equal the original's.
-- The replay gives each page, on both machines, the words that making every write and copy in turn would. It misses none, and repeats or reorders none. The proof stops at one write: which record it picks, and what it mixes in, are only tested.
+- The replay gives each page, on both machines, the words that making every write and copy in turn would. It misses none, and repeats or reorders none. Where a single write goes, and what it writes, are only tested.
 
 **The furnace**
 - It gets the same commands as with no migration, however hard the guest is throttled and however the migration ends. That they're good commands is only tested.
 - It gets one command at each tick, from the selected machine, while the other machine stands still. Once the spare has driven it, the original never does again.
 
 **The pause and the link**
-- Every pause begins at a tick and is shorter than one, even if it's called off. Its length is 100us plus the link's time for its pages. In the pause of a handover, just as many were copied as it reports.
+- Every pause begins at a tick and is shorter than one, even if it's called off. Its length is 100us plus the link's time for its pages. A handover's pause copies just as many pages as it reports.
 - No pause is longer than `--max-pause`, even if it's called off.
 - No tick copies more pages than the link can carry in it. No throttle, applied or reported, is above `--max-throttle`.
 - There's no handover unless the link was up from the last message's sending until its acknowledgment was back, and with no handover the original stays selected. Likewise, a batch is only copied if the link was up until its acknowledgment was back.
-- A link is only reported as failed if the whole wait ran out, and it was down at some moment in the tick of every try. The last try is the latest that the wait allows, and the migration ends there.
-- Each silence that's reported had an outage in its first tick, and ended within the wait, with the link up. That none is left out of the report is only tested.
-- While the original waits for an answer, the job has its throttle for one second, rounded up to whole ticks, and none after that. That's a claim on the function that does the waiting, `wait_for_answer`. That the throttle comes back afterward is only tested.
+- The link is only reported as failed if the whole wait ran out, and it was down at some moment between each try and the next tick. The last try is the latest that the wait allows, and the migration ends there.
+- Each silence that's reported began with a real outage, within a tick of its start, and ended within the wait, with the link up. That none is left out of the report is only tested.
+- While the original waits for an answer, the job has its throttle for one second, rounded up to whole ticks, and none after that. That the throttle comes back afterward is only tested.
 
 **How it ends**
 
 Pages fit in a pause if it would be shorter than a tick, and no longer than any `--max-pause`.
 - Every migration ends.
 - It's refused at the start if the control loop's own two pages don't fit in a pause, and only then.
-- Unless a wait runs out, it ends in a handover if the most pages that the guest can write in a tick, at the highest throttle, fit in a pause. That's at most the control loop's two and one for each write. The lower count that's used for `historian` and `camera` is proved to be enough, and only tested not to be more than they need.
-- Over a sound link, it also ends in a handover if any round reports few enough pages left for a pause. That this count isn't too high is only tested.
+- Unless a wait runs out, the guest moves if the most pages that it can write in a tick, at the highest throttle, fit in a pause.
+- Over a link that stays up, the guest also moves if any round leaves few enough pages for a pause.
+
+The last two are proved for the program's own counts of pages, and a count that's too high could keep a guest from moving. A tick's count is proved to be at most the control loop's two pages and one for each write. Beyond that, the counts are only tested. The one for `historian` can be a page too high, so a guest that only just fits may stay (see REVIEWS.md).
 
 The proofs stop at what `migrate` is given and returns, and at the two comparisons below. Passing it the options and making the report from its results are only tested, and so is that a run doesn't panic.
 
