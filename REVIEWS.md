@@ -26,3 +26,29 @@ These follow NOTES.md or README.md, but could hurt a user.
 2. **Should the rounds that clear an outage's backlog be able to throttle the job?** Only the interrupted round is excused, as the ticket for outages asked. `--workload camera --memory 64M --rate 27000` moves with no throttle. With `--outage 780ms+500ms --wait-for-link 5s` it's throttled by 46%, because the next round clears the backlog too slowly. README.md said that this never happens.
 3. **Are three tries enough for a guest that isn't sure to fit?** They can be over in 30ms. `--bandwidth 10 --rate 7500` copies for 15 minutes and then stays, though its job writes nothing in one tick out of four, and the busier `--rate 9000` moves. So a blip can also cost such a guest its move, well within the wait: `--rate 30000 --max-throttle 0` moves, but stays with `--outage 3.05s+3s --wait-for-link 5s`.
 4. **Should a refusal name a `--max-pause` that's longer than the tick?** `--max-pause 20ms --bandwidth 3` says that the pages "need a pause of 22.359ms, and the most allowed is 20ms". Raising the limit can't help, since the tick is 10ms.
+
+## 2027-01-06, second review, at 519d163
+One new bug was found: giving up on a guest can take thousands of rounds and many GiB. It doesn't put the furnace or the copy at risk. The code hasn't changed since the review above, so its findings are still open. Times are on four cores.
+
+### What was tried
+The first review's model had small guests, so this one looked at real sizes, above all over slow links.
+- About 2,500 generated command lines, with guests of up to 600M, links from 5 Mbit/s, latencies of up to half a tick, and any seed and `--max-throttle`, ranked by time, memory and rounds. Nothing panicked. Fifteen, all `flood` at 15 Mbit/s or less, were stopped after 20 s (see question 2).
+- About 10,700 runs that changed only `--max-throttle`. A higher limit never refused a guest that a lower one moved. The extra round to shorten the pause came in 1,022 of them, and never led to a longer pause or a harder throttle.
+- A link that blips regularly for up to an hour, and a replay of over 2^31 writes in a guest of 64G.
+- Five reports on one, three and four cores, and under valgrind, which has no AVX-512. They were identical.
+- The glass's temperature after up to an hour, at ticks from 1ms to 1s. It was within a degree of its target.
+- Signals during the replay, which stop it at once, and a full or closed output, which is reported.
+
+### Bugs
+**1. A guest that far outruns its link can be copied for thousands of rounds, and take many GiB, before it's given up on.**
+- Input: `--workload historian --memory 512M --bandwidth 20 --max-throttle 0`
+- Right answer: "Not moved", after a few rounds, in seconds and a few MiB. Round 1 already reports a working set of 27 pages and a forecast of 44.649ms, over a link that carries 5 pages a tick, with no throttle in reserve. The spec says that the original carries on if the pause can't fit, and asks for a few hundred megabytes in seconds. With `--bandwidth 15` or `25`, the same guest is refused after 6 rounds, in under 0.1 s and about 15 MiB.
+- What it did: took 45 s and 6.4 GiB, and then printed 6,826 rounds, which last 20 days of virtual time. The pages left only went from 130,443 to 104,912. It then gave up, and exited with 1.
+- Twice the size costs four times as much. The default 256M took 3,330 rounds, 11 s and 1.6 GiB. At 1G the run was stopped at 12 GiB, after 81 s, with nothing printed.
+- It happens with the default `--max-throttle` too, and there the job suffers. `--workload camera --bandwidth 15` takes 328 rounds, and holds the job at a throttle of 99% for 3.7 hours, though its forecast of 17.845ms can't fit. At 512M or 1G it gives up after 6 rounds. At 4G, with `--bandwidth 15` or `12`, the run was stopped at 12 GiB, after about 76 s, with nothing printed.
+- The rounds do follow "at the highest throttle any progress counts" in NOTES.md. It's listed as a bug because plain options can use up the computer's memory and give no answer.
+
+### For the owner to decide
+These follow NOTES.md or README.md, but could hurt a user.
+1. **Should tiny blips be able to put off a move for as long as they go on?** A round is excused however short its silence was, so a guest that needs throttling gets none if each round has a blip. `--workload camera` moves at 4.09s. Add `--wait-for-link 1s $(seq -f '--outage=%.0fms+1ms' 500 500 3600000)`, a link that's up 99.8% of the time, and it runs 6,414 interrupted rounds with no throttle. It moves at 3601.6s, only once the blips have stopped. A guest that can't fit isn't refused until then either.
+2. **Is "in seconds" meant to hold for `flood` over a slow link?** `--workload flood --memory 512M --bandwidth 10` takes 42 s to move with `--max-throttle 100`, and 20 s to say that it stays with `--max-throttle 0`. These have only 3 and 5 rounds, so they aren't the bug above.
