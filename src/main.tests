@@ -557,3 +557,84 @@ test "the report of a limit on a slow link with a long tick" with scenarios {
     expect result == CommandResult { stdout }
   })
 }
+
+test "the report of a hopeless guest whose rounds each gain a few pages" with scenarios {
+  stdout = """
+    Guest: 131,072 pages of 4 KiB, a control tick every 10ms
+    Background job: historian, 20,000 writes a second
+    Link: 20 Mbit/s, 0.1ms each way
+
+    round  ended at  throttle  pages sent  pages left  working set  pause forecast  next
+        1  262.150s        0%     131,075     130,443           27        44.649ms  not shrinking: try again
+        2  524.290s        0%     131,070     130,440           27        44.649ms  not shrinking: try again
+        3  786.430s        0%     131,070     130,437           27        44.649ms  not shrinking: give up
+
+    Not moved: at a throttle of 0%, the 130,437 pages left can't cross within a tick of 10ms.
+    The original carries on at full speed.
+    The furnace got 78,843 commands: 78,843 from the original, then 0 from the spare.
+    They match a run with no migration. The glass is at 1449.9 C.
+    The background job made 15,768,600 of its usual 15,768,600 writes.
+
+    """
+  with_tool(() => {
+    result = run_command("--workload historian --memory 512M --bandwidth 20 --max-throttle 0")
+    expect result == CommandResult { exit_code: 1, stdout }
+  })
+}
+
+test "the report of a hopeless guest that's throttled first" with scenarios {
+  stdout = """
+    Guest: 65,536 pages of 4 KiB, a control tick every 10ms
+    Background job: camera, 60,000 writes a second
+    Link: 15 Mbit/s, 0.1ms each way
+
+    round  ended at  throttle  pages sent  pages left  working set  pause forecast  next
+        1  163.840s        0%      65,536      16,386          602      1317.992ms  copy again
+        2  204.810s        0%      16,388      16,308          602      1317.992ms  not shrinking: throttle
+        3  245.770s       99%      16,384       8,370            8        17.845ms  copy again
+        4  286.740s       99%      16,388      12,213            8        17.845ms  not shrinking: try again
+        5  327.700s       99%      16,384       8,352            8        17.845ms  not shrinking: try again
+        6  368.670s       99%      16,388      12,222            8        17.845ms  not shrinking: give up
+
+    Not moved: at a throttle of 99%, the 12,222 pages left can't cross within a tick of 10ms.
+    The original carries on at full speed.
+    The furnace got 37,067 commands: 37,067 from the original, then 0 from the spare.
+    They match a run with no migration. The glass is at 1449.9 C.
+    The background job made 12,506,916 of its usual 22,240,200 writes.
+
+    """
+  with_tool(() => {
+    result = run_command("--workload camera --bandwidth 15")
+    expect result == CommandResult { exit_code: 1, stdout }
+  })
+}
+
+test "the report of a flood that gains under 1% a round, with a limit of one tick" with scenarios {
+  stdout = """
+    Guest: 65,536 pages of 4 KiB, a control tick every 10ms
+    Background job: flood, 5,000,000 writes a second
+    Link: 1,000 Mbit/s, 0.1ms each way
+    Pause: at most 10ms
+
+    round  ended at  throttle  pages sent  pages left  working set  pause forecast  next
+        1    2.200s        0%      65,560      65,298       34,982      1148.830ms  not shrinking: throttle
+        2    4.400s       99%      65,560      33,910          501        16.750ms  copy again
+        3    6.110s       99%      50,958      28,524          501        16.750ms  copy again
+        4    7.670s       99%      46,488      27,093          501        16.750ms  copy again
+        5    9.170s       99%      44,700      26,798          501        16.750ms  copy again
+        6   10.680s       99%      44,998      26,667          501        16.750ms  not shrinking: try again
+        7   12.180s       99%      44,700      26,695          501        16.750ms  not shrinking: try again
+        8   13.670s       99%      44,402      26,670          501        16.750ms  not shrinking: give up
+
+    Not moved: at a throttle of 99%, the 26,670 pages left can't cross within a tick of 10ms.
+    The original carries on at full speed.
+    The furnace got 1,567 commands: 1,567 from the original, then 0 from the spare.
+    They match a run with no migration. The glass is at 1450.4 C.
+    The background job made 21,573,500 of its usual 78,350,000 writes.
+
+    """
+  with_tool(() => {
+    result = run_command("--workload flood --max-pause 10ms")
+    expect result == CommandResult { exit_code: 1, stdout }
+  })
+}
