@@ -61,6 +61,11 @@ pub fn Policy.decide(edit self, left: Size, working_set: Size, is_interrupted: B
   claim if result is :throttle { @throttle > old @throttle } else { @throttle == old @throttle }
   claim @pause_capacity == old @pause_capacity and @max_throttle == old @max_throttle
 
+  // A guest whose working set can't fit is never copied on for a gain of 1% or less.
+  claim if result is :copy_again and working_set > @pause_capacity {
+    100 * (old @smallest_left - left) > old @smallest_left
+  }
+
   if left <= @pause_capacity {
     if not (@may_shorten and is_well_below(working_set, left)) { return :pause }
     @may_shorten = false

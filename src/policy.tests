@@ -1,3 +1,6 @@
+import sim
+import ./job { max_pages }
+
 // Memory has 10,000 pages, and 100 fit in a pause.
 fn decisions(
   lefts: [Size],
@@ -62,4 +65,17 @@ test "an interrupted round doesn't give up, and starts the count of retries afre
 test "an interrupted round that leaves few enough pages is like any other" {
   expect decisions([100], 90, 99, interrupted: 0) == [(:pause, 0)]
   expect decisions([100], 20, 99, interrupted: 0) == [(:shorten, 0)]
+}
+
+// Seventy gains of 1% halve a number, and each may take three rounds.
+test "a hopeless guest's backlog halves within 210 rounds, or it's given up on" (gain: u16) {
+  pages = 100_000 + Sim.below(sim.one_of([100_000, max_pages - 100_000]))
+  (working_set, rounds_per_gain) = (101 + Sim.below(1000), 1 + Sim.below(3))
+  var policy = Policy.new(pages, 100, max_throttle: 0, may_shorten: false), left = pages
+  for round in 1..=210 {
+    if round % rounds_per_gain == 0 { left = max(left - gain, working_set) }
+    if policy.decide(left, working_set, is_interrupted: false) == :give_up { return }
+  }
+
+  expect 2 * left < pages
 }
