@@ -53,7 +53,12 @@ pub fn Policy.decide(edit self, left: Size, working_set: Size, is_interrupted: B
   claim (result is :catch_up) == (is_interrupted and left > @pause_capacity)
   claim if result is :catch_up { not @is_retrying() }
   claim if result is :give_up { @throttle == @max_throttle and (old self).is_retrying() }
-  claim if result is :retry | :give_up { left >= @smallest_left == old @smallest_left }
+  claim if result is :retry | :give_up {
+    @smallest_left == old @smallest_left
+      and 100 * (@smallest_left - left)
+        <= if working_set <= @pause_capacity { 0 } else { @smallest_left }
+  }
+
   claim if result is :copy_again | :throttle | :catch_up { @smallest_left == left }
   claim if result is :shorten { old @may_shorten }
   claim if @may_shorten { old @may_shorten }
@@ -78,12 +83,16 @@ pub fn Policy.decide(edit self, left: Size, working_set: Size, is_interrupted: B
     return :catch_up
   }
 
-  // With no throttle in reserve, even slow progress is worth going on with.
+  // With no throttle in reserve, slow progress is worth going on with. If the forecast doesn't fit
+  // it has to be over 1%, or a hopeless guest could gain a few pages a round for days.
   can_throttle = @throttle < @max_throttle
+  forecast_fits = working_set <= @pause_capacity
   is_shrinking = if can_throttle {
     is_well_below(left, @smallest_left)
-  } else {
+  } else if forecast_fits {
     left < @smallest_left
+  } else {
+    100 * left < 99 * @smallest_left
   }
 
   if not is_shrinking and not can_throttle {

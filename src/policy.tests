@@ -41,14 +41,21 @@ test "a throttle is judged against the round that called for it" {
 }
 
 test "at the highest throttle, it gives up after three rounds in a row with no progress" {
-  expect decisions([9000, 9000, 8999, 8999, 9500, 8999], 5000, 80) == [
-    (:throttle, 80),
-    (:retry, 80),
-    (:copy_again, 80),
-    (:retry, 80),
-    (:retry, 80),
-    (:give_up, 80),
+  expect decisions([9000, 9000, 8999, 8999, 9500, 8999], 100, 50) == [
+    (:throttle, 50),
+    (:retry, 50),
+    (:copy_again, 50),
+    (:retry, 50),
+    (:retry, 50),
+    (:give_up, 50),
   ]
+}
+
+test "if the forecast doesn't fit, progress is a gain of over 1% on the best round" {
+  // A round with no progress isn't the best, so two small gains can add up to one that counts.
+  made = decisions([9900, 9899, 9850, 9800, 9703, 9703, 9703], 101, 0)
+  expect made.map(step => step.0)
+    == [:retry, :copy_again, :retry, :copy_again, :retry, :retry, :give_up]
 }
 
 test "an interrupted round isn't throttled, and the next is judged against it" {

@@ -32,7 +32,7 @@ expect 0 'usage' --help
 expect 0 'Moved at 288.77s, in a pause of 9.499ms' --memory 512M --workload historian --bandwidth 100
 expect 0 'made 1,151,635 of its usual 1,220,100' --memory 512M --workload database --bandwidth 100
 expect 0 'made 3,527,801 of its usual 4,414,800' --memory 512M --workload camera --bandwidth 100
-expect 1 'the 53,177 pages left' --memory 512M --workload flood
+expect 1 'the 53,419 pages left' --memory 512M --workload flood
 expect 0 'equaled the original' --memory 4G
 
 # A tight limit on the pause takes more rounds, which stay quick with a large guest.
