@@ -638,3 +638,23 @@ test "the report of a flood that gains under 1% a round, with a limit of one tic
     expect result == CommandResult { exit_code: 1, stdout }
   })
 }
+
+test "the report of a refusal that a limit longer than the tick has no part in" with scenarios {
+  stdout = """
+    Guest: 65,536 pages of 4 KiB, a control tick every 10ms
+    Background job: database, 15,000 writes a second
+    Link: 5 Mbit/s, 0.1ms each way
+    Pause: at most 12ms
+
+    Not moved: the control loop's own pages need a pause of 13.536ms, and a tick is 10ms.
+    The original carries on at full speed.
+    The furnace got 200 commands: 200 from the original, then 0 from the spare.
+    They match a run with no migration. The glass is at 1448.0 C.
+    The background job made 30,000 of its usual 30,000 writes.
+
+    """
+  with_tool(() => {
+    result = run_command("--bandwidth 5 --max-pause 12ms")
+    expect result == CommandResult { exit_code: 1, stdout }
+  })
+}
