@@ -368,6 +368,22 @@ test "a refusal names the tick only if the limit would have allowed the pause" w
   })
 }
 
+test "a refusal blames the limit only if it's shorter than the tick" (near_tick: i8, micros: u16)
+    with scenarios {
+  // Under 367us, not even the control loop's own pages would fit, whatever the guest.
+  limit = each(1000 + Int(near_tick), 367 + Int(micros)) * 1us
+  (options, by_limit, by_tick) = each(
+    ("--latency 1ms", "the most allowed is {limit}", "a tick is 1ms"),
+    ("--workload camera --max-throttle 10", "a pause of {limit}", "a tick of 1ms"),
+  )
+
+  with_tool(() => {
+    result = run_small("{options} --max-pause {limit}")
+    blamed = if limit < 1ms { by_limit } else { by_tick }
+    expect result.exit_code == 1 and result.stdout.contains(" {blamed}.\n")
+  })
+}
+
 test "the report of a guest that's throttled to meet the operator's limit" with scenarios {
   stdout = """
     Guest: 65,536 pages of 4 KiB, a control tick every 10ms
