@@ -1,8 +1,7 @@
 # Notes
 
 ## Open questions
-- May `--max-pause` allow a pause of a tick or more? The ticket says that pages fit if their pause takes no more than TIME, which can be up to 1s, but the furnace would then miss a command. Rule 4 is kept, so such a TIME is accepted and reported, and the migration goes as it would without it.
-- What does a refusal name, if the pages would cross within TIME and only the tick is in the way? The ticket's words would be false there, as in "need a pause of 13.536ms, and the most allowed is 1s". So it names the tick, as it does without the option.
+None.
 
 ## Rules that must always hold
 These hold however the link comes and goes.
@@ -31,7 +30,7 @@ These hold however the link comes and goes.
 - Pages *fit in a pause* if their pause ends before the next tick, and takes no more than `--max-pause`, if that's given. That decides when to pause, how hard to throttle, whether the guest is sure to fit, and whether the control loop's own pages can cross. A round's batches and its forecast don't depend on the option.
 - If the control loop's own two pages a tick can't cross in a pause, nothing is copied.
 - A pause is 100us to suspend and resume, plus the round trip of the last message. It has to end strictly before the next tick. A control step takes no virtual time.
-- A refusal for pages that don't fit names `--max-pause` if their pause would be longer than that, and otherwise the tick.
+- A refusal for pages that don't fit names `--max-pause` if it's shorter than a tick, and otherwise the tick.
 - The furnace has a selector switch, wired apart from the link, and listens only to the machine that's selected. Handover is the original throwing that switch, once the spare has acknowledged the last message. A spare that has everything, but whose acknowledgment was lost, never drives.
 - If the guest is handed over, every page that's reported as sent is really copied, with the bytes that it had then, though the job's pages are done a page at a time once the rounds are over. That relies on the job never reading one page to write another. A migration that fails notes which of the job's pages were sent and when, but doesn't work out their bytes.
 
@@ -49,6 +48,6 @@ These hold however the link comes and goes.
 ### Options
 - An idle job makes no writes whatever `--rate` says, and its rate is reported as 0.
 - Reported times, `--outage` and `--cut-link-at` count from the start of the migration. `--before` and `--after` are rounded up to whole ticks.
-- `--max-pause` is from 1us to 1s. If it's given, the report has a line for it under the link's.
+- `--max-pause` is from 1us to 1s. If it's given, the report has a line for it under the link's. A limit of a tick or more changes nothing else.
 - Memory is from 64K to 1T in whole pages, a tick from 1ms to 1s, and latency at most 1s. If the computer refuses the memory that a run needs, the command exits with 102.
 - The same options always give the same report.

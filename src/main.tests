@@ -353,12 +353,12 @@ test "a limit that's longer than a tick only adds its line to the report" with s
   })
 }
 
-test "a refusal names the tick only if the limit would have allowed the pause" with scenarios {
+test "a refusal names the tick, whether or not a longer limit allows the pause" with scenarios {
   // Both need more than a tick: the control loop's own pages 2.167ms, and the camera's 2.140ms.
   (options, ending) = each(
-    ("--latency 1ms --max-pause 2166us", "and the most allowed is 2.166ms.\n"),
+    ("--latency 1ms --max-pause 2166us", "and a tick is 1ms.\n"),
     ("--latency 1ms --max-pause 2167us", "and a tick is 1ms.\n"),
-    ("--workload camera --max-throttle 10 --max-pause 2139us", "within a pause of 2.139ms.\n"),
+    ("--workload camera --max-throttle 10 --max-pause 2139us", "within a tick of 1ms.\n"),
     ("--workload camera --max-throttle 10 --max-pause 2140us", "within a tick of 1ms.\n"),
   )
 

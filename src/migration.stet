@@ -220,10 +220,15 @@ pub fn migrate(
 
 // Whatever the operator accepts, a pause has to end before the next tick.
 fn longest_pause(tick: Tick, max_pause: MaxPause?) -> Duration {
-  if max_pause is some(limit) and limit < tick { limit } else { tick - 1us }
+  tighter_limit(tick, max_pause) else (tick - 1us)
 }
 
-pub fn pause_length(link: Link, pages: Size) -> Duration { switch_time + link.round_trip(pages) }
+// The operator's limit, if it's what bounds a pause, and none if the tick is.
+pub fn tighter_limit(tick: Tick, max_pause: MaxPause?) -> Duration? {
+  if max_pause is some(limit) and limit < tick { limit } else { none }
+}
+
+fn pause_length(link: Link, pages: Size) -> Duration { switch_time + link.round_trip(pages) }
 
 spec fn time_since(earlier: Plant, plant: Plant) -> Duration {
   plant.tick * (plant.received.size - earlier.received.size)

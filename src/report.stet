@@ -1,7 +1,7 @@
 // Words what the command prints.
 import unicode
 import ./memory { page_bytes }
-import ./migration { Outcome, Round, Silence, pause_length }
+import ./migration { Outcome, Round, Silence, tighter_limit }
 import ./policy { Decision }
 import ./simulation { Scenario, Summary }
 
@@ -77,7 +77,7 @@ fn outcome_text(outcome: Outcome, scenario: Scenario) -> Text {
         + "At handover the spare's memory and registers equaled the original's."
     }
     :nothing_fits(shortest_pause) => {
-      obstacle = match exceeded_limit(shortest_pause, scenario) {
+      obstacle = match tighter_limit(scenario.tick, scenario.max_pause) {
         some(limit) => "the most allowed is {limit}"
         none => "a tick is {scenario.tick}"
       }
@@ -85,7 +85,7 @@ fn outcome_text(outcome: Outcome, scenario: Scenario) -> Text {
       "the control loop's own pages need a pause of {milliseconds(shortest_pause)}, and {obstacle}"
     }
     :guest_too_busy(round) => {
-      obstacle = match exceeded_limit(pause_length(scenario.link, round.left), scenario) {
+      obstacle = match tighter_limit(scenario.tick, scenario.max_pause) {
         some(limit) => "a pause of {limit}"
         none => "a tick of {scenario.tick}"
       }
@@ -103,12 +103,6 @@ fn outcome_text(outcome: Outcome, scenario: Scenario) -> Text {
   }
 
   "Not moved: {reason}.\n{last_try_line(outcome)}The original carries on at full speed."
-}
-
-// The operator's limit, if this pause is longer. If it isn't, only the tick can be in its way.
-fn exceeded_limit(pause: Duration, scenario: Scenario) -> Duration? {
-  limit = try scenario.max_pause
-  if pause > limit { limit } else { none }
 }
 
 // It's empty unless the original tried again after the message that the reason names.
