@@ -115,6 +115,10 @@ pub fn migrate(
 
   claim every silence in silences[old silences.size..] { is_real(silence, link, plant.tick, wait) }
 
+  // However often the link blips, it puts off a throttle or a hopeless guest's refusal by at most
+  // three rounds.
+  claim excuses_few(rounds[old rounds.size..], link, plant.tick, max_throttle, max_pause)
+
   // It's never given up on if it's sure to fit, or once a round has left few enough pages, unless
   // an outage came in the next tick.
   spec most_pages = (old plant).original.registers.most_pages_per_tick(old plant.tick, max_throttle)
@@ -261,6 +265,23 @@ spec fn is_timed_by_link(pause: Pause, link: Link) -> Bool {
 spec fn had_no_chance(round: Round, link: Link, tick: Duration, max_pause: MaxPause?) -> Bool {
   not fits_in_pause(link, tick, max_pause, round.left)
     or any_touches(link.outages.in_order, round.ended_at, round.ended_at + tick)
+}
+
+spec fn count_excused(rounds: [Round]) -> Int { rounds.count(round => round.decision == :catch_up) }
+
+// Whether each excused round after the third is at the highest throttle, with a forecast that fits.
+spec fn excuses_few(
+  rounds: [Round],
+  link: Link,
+  tick: Duration,
+  max_throttle: Throttle,
+  max_pause: MaxPause?,
+) -> Bool {
+  every at, round in rounds {
+    if round.decision == :catch_up and count_excused(rounds[..at]) >= 3 {
+      round.throttle == max_throttle and fits_in_pause(link, tick, max_pause, round.working_set)
+    }
+  }
 }
 
 // Whether the link was down in the tick of every try that the wait allows.

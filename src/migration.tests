@@ -381,3 +381,24 @@ test "no pause is longer than the operator accepts, even one that's called off" 
   expect result.outcome is not :guest_too_busy(_) | :nothing_fits(_)
   if trial.wait == 1s { expect result.outcome is :handed_over(_) }
 }
+
+test "a guest that outruns the link is moved or refused while regular blips still go on" (
+  seed: u64,
+  can_fit: Bool,
+) {
+  set_time_limit(120s)
+  period = 1ms * (2 + Sim.below(3))
+  trial = Trial {
+    pages: 200 + Sim.below(200),
+    workload: sim.one_of([Workload.camera, :flood]),
+    rate: 60_000 + Sim.below(40_000),
+    seed,
+    max_throttle: if can_fit { 99 } else { Sim.below(40) },
+    wait: 1s,
+  }
+
+  spans = List.filled_by(1000, at => (period * at, period * at + 1us))
+  result = trial.with_outages(spans).migrate_only()
+  expect (result.outcome is :handed_over(_)) == can_fit
+  expect result.rounds.all(round => round.ended_at < period * 500)
+}
