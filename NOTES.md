@@ -13,6 +13,7 @@ These hold however the link comes and goes.
 6. Every migration ends. A guest that's sure to fit is moved unless a wait runs out, and over a sound link so is any guest once a round leaves few enough pages for a pause.
 7. No silence keeps the job throttled for more than a second, rounded up to whole ticks.
 8. No pause is longer than `--max-pause`, even if it's called off.
+9. Beyond three, no round is excused unless it's at the highest throttle and its forecast fits.
 
 ## Other rules
 ### Rounds
@@ -42,7 +43,8 @@ These hold however the link comes and goes.
 - Each silence has the whole of `--wait-for-link`, which is from 0s, the default, to 1h. The last try is the latest that's no more than that after the silence began. If it's unanswered the link has failed, and `--after` counts from its sending.
 - The job keeps its throttle early in a silence, but a tick's work that begins a second or more into it runs at full speed. The throttle returns when the silence ends.
 - A round's pages sent and working set count only the ticks whose batch was answered.
-- A round in which a silence ended is *interrupted*. If it leaves few enough pages for a pause, it's treated like any other. Otherwise it's followed by another at the same throttle, what it left becomes the best that later rounds are judged against, and the count of rounds with no progress starts afresh.
+- A round in which a silence ended is *interrupted*. If it leaves few enough pages for a pause, it's treated like any other. Otherwise it's *excused* if fewer than three rounds have been, or if it's at the highest throttle and its forecast fits. If it isn't excused, it's judged like any other.
+- An excused round is followed by another at the same throttle, what it left becomes the best that later rounds are judged against, and the count of rounds with no progress starts afresh.
 - The report has a line for each silence that ended. If a wait runs out, it gives the reason for that silence's first message, and then the time of the last try if that was a later one.
 
 ### Options

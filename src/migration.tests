@@ -382,7 +382,7 @@ test "no pause is longer than the operator accepts, even one that's called off" 
   if trial.wait == 1s { expect result.outcome is :handed_over(_) }
 }
 
-test "a guest that outruns the link is moved or refused while regular blips still go on" (
+test "a guest that outruns the link is paused or refused while regular blips still go on" (
   seed: u64,
   can_fit: Bool,
 ) {
@@ -400,5 +400,8 @@ test "a guest that outruns the link is moved or refused while regular blips stil
   spans = List.filled_by(1000, at => (period * at, period * at + 1us))
   result = trial.with_outages(spans).migrate_only()
   expect (result.outcome is :handed_over(_)) == can_fit
-  expect result.rounds.all(round => round.ended_at < period * 500)
+
+  // Blips this close together can go on to call off every pause, which no policy could help.
+  decided = result.rounds.first_where(round => round.decision is :pause | :give_up)
+  expect decided is some(round) and round.ended_at < period * 500
 }

@@ -8,9 +8,10 @@ pub type Decision =
   | throttle    // They aren't, so the background job is slowed down.
   | retry       // They aren't, and it can't be slowed any more. The next round may be luckier.
   | give_up
-  | catch_up  // The link was silent, so what's left says nothing about the guest.
+  | catch_up  // The link was silent, so the round is excused, whatever it left.
 
 const max_retries = 2
+const max_excused = 3
 
 type Retries = Int where 0 <= it <= max_retries
 
@@ -20,6 +21,7 @@ pub type Policy {
   pub readonly throttle: Throttle = 0,
   pub readonly smallest_left: Size,  // Since the throttle last changed.
   retries_left: Retries = max_retries,
+  pub readonly excused: Size = 0,  // How many rounds have ended in `catch_up`.
   pub readonly may_shorten: Bool,
 }
   claim @throttle <= @max_throttle
@@ -38,7 +40,7 @@ pub fn Policy.new(
 // Whether there has been a round with no progress since the last that made some.
 pub fn Policy.is_retrying(self) -> Bool { @retries_left < max_retries }
 
-// Gets smaller with each round that isn't the last or interrupted, so those can't go on forever.
+// Gets smaller with each round that isn't the last or excused, so those can't go on forever.
 pub spec fn Policy.patience(self) -> Int {
   claim result >= 0
 
@@ -50,7 +52,11 @@ pub spec fn Policy.patience(self) -> Int {
 // A round is interrupted if a silence ended in it.
 pub fn Policy.decide(edit self, left: Size, working_set: Size, is_interrupted: Bool) -> Decision {
   claim (result is :pause | :shorten) == (left <= @pause_capacity)
-  claim (result is :catch_up) == (is_interrupted and left > @pause_capacity)
+  claim (result is :catch_up)
+    == (is_interrupted
+      and left > @pause_capacity
+      and (old @excused < 3 or (old @throttle == @max_throttle and working_set <= @pause_capacity)))
+  claim @excused == old @excused + Int(result is :catch_up)
   claim if result is :catch_up { not @is_retrying() }
   claim if result is :give_up { @throttle == @max_throttle and (old self).is_retrying() }
   claim if result is :retry | :give_up {
@@ -77,7 +83,12 @@ pub fn Policy.decide(edit self, left: Size, working_set: Size, is_interrupted: B
     return :shorten
   }
 
-  if is_interrupted {
+  // Blips mustn't put off a throttle or a refusal for as long as they go on. But once the job can't
+  // be slowed any more, they mustn't cost a guest whose forecast fits its move.
+  can_throttle = @throttle < @max_throttle
+  forecast_fits = working_set <= @pause_capacity
+  if is_interrupted and (@excused < max_excused or (forecast_fits and not can_throttle)) {
+    @excused += 1
     @smallest_left = left
     @retries_left = max_retries
     return :catch_up
@@ -85,8 +96,6 @@ pub fn Policy.decide(edit self, left: Size, working_set: Size, is_interrupted: B
 
   // With no throttle in reserve, slow progress is worth going on with. If the forecast doesn't fit
   // it has to be over 1%, or a hopeless guest could gain a few pages a round for days.
-  can_throttle = @throttle < @max_throttle
-  forecast_fits = working_set <= @pause_capacity
   is_shrinking = if can_throttle {
     is_well_below(left, @smallest_left)
   } else if forecast_fits {

@@ -6,12 +6,12 @@ fn decisions(
   lefts: [Size],
   working_set: Size,
   max_throttle: Throttle,
-  interrupted: Size? = none,
+  interrupted: [Size] = [],
 ) -> List<(Decision, Int)> {
   var policy = Policy.new(10_000, 100, max_throttle, may_shorten: true)
   var made = List<(Decision, Int)>()
   for at, left in lefts {
-    decision = policy.decide(left, working_set, is_interrupted: interrupted == at)
+    decision = policy.decide(left, working_set, is_interrupted: interrupted.has(at))
     made.push((decision, policy.throttle))
   }
 
@@ -59,19 +59,32 @@ test "if the forecast doesn't fit, progress is a gain of over 1% on the best rou
 }
 
 test "an interrupted round isn't throttled, and the next is judged against it" {
-  expect decisions([1000, 9000, 7000], 200, 99, interrupted: 1)
+  expect decisions([1000, 9000, 7000], 200, 99, interrupted: [1])
     == [(:copy_again, 0), (:catch_up, 0), (:copy_again, 0)]
 }
 
 test "an interrupted round doesn't give up, and starts the count of retries afresh" {
-  made = decisions([500, 500, 500, 600, 600, 600, 600], 200, 0, interrupted: 3)
+  made = decisions([500, 500, 500, 600, 600, 600, 600], 200, 0, interrupted: [3])
   expect made.map(step => step.0)
     == [:copy_again, :retry, :retry, :catch_up, :retry, :retry, :give_up]
 }
 
 test "an interrupted round that leaves few enough pages is like any other" {
-  expect decisions([100], 90, 99, interrupted: 0) == [(:pause, 0)]
-  expect decisions([100], 20, 99, interrupted: 0) == [(:shorten, 0)]
+  expect decisions([100], 90, 99, interrupted: [0]) == [(:pause, 0)]
+  expect decisions([100], 20, 99, interrupted: [0]) == [(:shorten, 0)]
+}
+
+test "after three excused rounds, in a row or not, an interrupted one can be throttled" {
+  made = decisions([9000, 7000, 7000, 7000, 5000, 5000], each(100, 101), 99, [0, 2, 3, 4, 5])
+  expect made.map(step => step.0)
+    == [:catch_up, :copy_again, :catch_up, :catch_up, :copy_again, :throttle]
+}
+
+test "at the highest throttle, a later interrupted round is excused only if its forecast fits" {
+  (lefts, all): (List<Size>, List<Size>) = (List.filled(6, 500), [0, 1, 2, 3, 4, 5])
+  expect decisions(lefts, 100, 0, interrupted: all).all(step => step.0 == :catch_up)
+  expect decisions(lefts, 101, 0, interrupted: all).map(step => step.0)
+    == [:catch_up, :catch_up, :catch_up, :retry, :retry, :give_up]
 }
 
 // Seventy gains of 1% halve a number, and each may take three rounds.
