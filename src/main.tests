@@ -749,3 +749,40 @@ test "the report of a fourth excused round, at the highest throttle" with scenar
     expect result == CommandResult { stdout }
   })
 }
+
+test "the report of a guest that just fits, but isn't sure to" with scenarios {
+  stdout = """
+    Guest: 36 pages of 4 KiB, a control tick every 10ms
+    Background job: historian, 20,000 writes a second
+    Link: 92 Mbit/s, 0.1ms each way
+
+    round  ended at  throttle  pages sent  pages left  working set  pause forecast  next
+        1    0.020s        0%          54          28           27         9.942ms  copy again
+        2    0.030s        0%          27          28           27         9.942ms  not shrinking: try again
+        3    0.040s        0%          27          27           27         9.942ms  pause
+
+    Moved at 40ms, in a pause of 9.942ms for the last 27 pages.
+    At handover the spare's memory and registers equaled the original's.
+    The furnace got 204 commands: 104 from the original, then 100 from the spare.
+    They match a run with no migration. The glass is at 1448.0 C.
+    The background job made 40,601 of its usual 40,800 writes.
+
+    """
+  with_tool(() => {
+    result = run_command("--workload historian --memory 144K --bandwidth 92 --max-throttle 0")
+    expect result == CommandResult { stdout }
+  })
+}
+
+test "such a guest moves however long it has run" with scenarios {
+  set_time_limit(120s)
+  options = each("--memory 144K --bandwidth 92", "--memory 256K --bandwidth 170 --rate 38400")
+  with_tool(() => {
+    // Neither ring has more than 60 pages, so this starts at every place that a tick can.
+    for ticks in 0..=100 {
+      before = 10ms * ticks
+      result = run_command("--workload historian --max-throttle 0 --before {before} {options}")
+      expect result.exit_code == 0
+    }
+  })
+}
