@@ -181,8 +181,9 @@ test "over a sound link, a guest moves if its throttled writes fit in a pause" (
 }
 
 // Leaves out the replay and the run with no migration, so it's quick at any size.
-fn Trial.migrate_only(self) -> Result {
+fn Trial.migrate_only(self, before: Duration = 0s) -> Result {
   var plant = @plant(), rounds = List<Round>(), silences = List<Silence>()
+  plant.run_for(before)
   outcome = migrate(edit plant, @link, @max_throttle, @max_pause, @wait, edit rounds, edit silences)
   Result { outcome, rounds, silences, plant }
 }
@@ -254,6 +255,31 @@ test "a guest that writes a whole batch in each tick still moves" {
   result = trial.migrate_only()
   expect result.rounds.any(round => round.decision == :retry) and result.outcome is :handed_over(_)
   expect result.plant.replay_and_compare()
+}
+
+// A historian's writes may line up with its pages, so that it never touches as many as it might.
+test "over a sound link, a guest moves if the pages that it really writes in each tick fit" (
+  seed: u64,
+) {
+  set_time_limit(120s)
+  writes = (1 + Sim.below(60)) * sim.one_of([8, 8, 4, 1])
+  touched = List.filled_by(8, at => ((at + 1) * writes - 1) / 8 - at * writes / 8 + 1)
+  capacity = 2 + (touched.max() else panic("there are eight"))
+  tick: Tick = sim.one_of([1ms, 10ms, 100ms])
+  megabits = (512 + capacity * 4104 * 8).ceil_div((tick - 101us).micros())
+  trial = Trial {
+    pages: max(min_pages, capacity + Sim.below(capacity * sim.one_of([1, 1, 3]))),
+    workload: :historian,
+    rate: writes * (1s / tick),
+    seed,
+    tick,
+    link: Link { megabits, latency: 0s },
+    max_throttle: 0,
+  }
+
+  for ticks in 0..min(trial.pages, 30) {
+    expect trial.migrate_only(before: tick * ticks).outcome is :handed_over(_)
+  }
 }
 
 test "a pause that may not come again isn't put off to shorten it" {
