@@ -178,10 +178,7 @@ pub fn migrate(
     )
 
     number += 1
-    throttle = policy.throttle
-
-    // Such a guest only stalls if it writes a whole batch in each tick, so one page more will do.
-    skips_state_page = is_sure_to_fit and policy.is_retrying()
+    (throttle, skips_state_page) = (policy.throttle, policy.skips_state_page())
     (sent, working_set) = match transfer.copy_round(
       edit plant,
       throttle,

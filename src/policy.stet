@@ -21,7 +21,8 @@ pub type Policy {
   pub readonly throttle: Throttle = 0,
   pub readonly smallest_left: Size,  // Since the throttle last changed.
   retries_left: Retries = max_retries,
-  pub readonly excused: Size = 0,  // How many rounds have ended in `catch_up`.
+  retried_forecast_fits: Bool = false,  // Of the latest round that ended in `retry`.
+  pub readonly excused: Size = 0,       // How many rounds have ended in `catch_up`.
   pub readonly may_shorten: Bool,
 }
   claim @throttle <= @max_throttle
@@ -39,6 +40,10 @@ pub fn Policy.new(
 
 // Whether there has been a round with no progress since the last that made some.
 pub fn Policy.is_retrying(self) -> Bool { @retries_left < max_retries }
+
+// A guest that stalls though its forecast fits may be writing just a whole batch in each tick, and
+// then room for one page more is enough.
+pub fn Policy.skips_state_page(self) -> Bool { @is_retrying() and @retried_forecast_fits }
 
 // Gets smaller with each round that isn't the last or excused, so those can't go on forever.
 pub spec fn Policy.patience(self) -> Int {
@@ -65,6 +70,7 @@ pub fn Policy.decide(edit self, left: Size, working_set: Size, is_interrupted: B
         <= if working_set <= @pause_capacity { 0 } else { @smallest_left }
   }
 
+  claim if result is :retry { @skips_state_page() == (working_set <= @pause_capacity) }
   claim if result is :copy_again | :throttle | :catch_up { @smallest_left == left }
   claim if result is :shorten { old @may_shorten }
   claim if @may_shorten { old @may_shorten }
@@ -107,6 +113,7 @@ pub fn Policy.decide(edit self, left: Size, working_set: Size, is_interrupted: B
   if not is_shrinking and not can_throttle {
     if @retries_left == 0 { return :give_up }
     @retries_left -= 1
+    @retried_forecast_fits = forecast_fits
     return :retry
   }
 

@@ -58,6 +58,25 @@ test "if the forecast doesn't fit, progress is a gain of over 1% on the best rou
     == [:retry, :copy_again, :retry, :copy_again, :retry, :retry, :give_up]
 }
 
+test "the state page is left out after a stall whose forecast fits, until there's progress" {
+  var policy = Policy.new(500, 100, max_throttle: 0, may_shorten: false)
+  rounds: List<(Size, Size, Bool)> = [
+    (500, 101, false),
+    (500, 100, true),
+    (499, 100, false),
+    (499, 100, true),
+    (499, 101, false),
+    (400, 101, false),
+    (400, 100, true),
+    (100, 100, true),  // This pause may be called off.
+  ]
+
+  for (left, working_set, skips) in rounds {
+    expect policy.decide(left, working_set, is_interrupted: false) != :give_up
+    expect policy.skips_state_page() == skips
+  }
+}
+
 test "an interrupted round isn't throttled, and the next is judged against it" {
   expect decisions([1000, 9000, 7000], 200, 99, interrupted: [1])
     == [(:copy_again, 0), (:catch_up, 0), (:copy_again, 0)]

@@ -169,9 +169,13 @@ fn migrate(
   plant.guest.memory.forget_written()
   loop {
     (number, throttle) = (rounds.size + 1, policy.throttle)
+    skips_state_page = rounds.last_where(round => round.decision is not :pause | :shorten)
+        is some(judged)
+      and judged.decision == :retry
+      and judged.working_set <= capacity
     var sent = 0, written = 0, ticks = 0, has_ended = false, is_interrupted = false
     while not has_ended {
-      if is_sure_to_fit and policy.is_retrying() { dirty.remove(control.state_page) }
+      if skips_state_page { dirty.remove(control.state_page) }
       ahead = dirty.list().filter(page => page >= cursor)
       in_turn = ahead + dirty.list().filter(page => page < cursor)
       batch = in_turn.first_items(link.pages_within(plant.tick))
