@@ -786,3 +786,24 @@ test "such a guest moves however long it has run" with scenarios {
     }
   })
 }
+
+test "the report of an hour's wait on a dead link, with a large flood" with scenarios {
+  set_time_limit(120s)
+  stdout = """
+    Guest: 1,048,576 pages of 4 KiB, a control tick every 10ms
+    Background job: flood, 5,000,000 writes a second
+    Link: 1,000 Mbit/s, 0.1ms each way
+
+    Not moved: the link failed in round 1, and the pages sent at 1s weren't acknowledged.
+    The link was still silent at 3601s, the last try.
+    The original carries on at full speed.
+    The furnace got 360,300 commands: 360,300 from the original, then 0 from the spare.
+    They match a run with no migration. The glass is at 1449.7 C.
+    The background job made 18,015,000,000 of its usual 18,015,000,000 writes.
+
+    """
+  with_tool(() => {
+    result = run_command("--workload flood --memory 4G --cut-link-at 1s --wait-for-link 1h")
+    expect result == CommandResult { exit_code: 1, stdout }
+  })
+}

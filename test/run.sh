@@ -2,14 +2,14 @@
 # Runs the built program, $PROGRAM, on guests of real sizes. It runs in an empty folder.
 set -eu
 
-# Takes the exit code and a text to expect, and then the program's arguments. A run takes under a
-# second, so the time limit only catches dirty tracking that has become far too slow.
+# Takes the exit code and a text to expect, and then the program's arguments. A run takes a second or
+# two, so the time limit only catches dirty tracking that has become far too slow.
 expect() {
   expected_code=$1
   expected_text=$2
   shift 2
   code=0
-  timeout 60 "$PROGRAM" "$@" > out 2>&1 || code=$?
+  timeout 20 "$PROGRAM" "$@" > out 2>&1 || code=$?
   if [ "$code" != "$expected_code" ] || ! grep -qF -- "$expected_text" out; then
     echo "$*: expected exit code $expected_code and '$expected_text', but got $code:"
     cat out
@@ -52,3 +52,10 @@ expect 1 'still silent at 3601s' --memory 64G --workload idle --tick 1ms --cut-l
 blips=$(seq -f '--outage=%.0fms+60ms' 1000 50 1000950)
 # shellcheck disable=SC2086
 expect 0 'silent from 1s to 1001.01s' --workload idle --tick 1ms --wait-for-link 1h $blips
+
+# A flood makes billions of writes while it waits.
+for memory in 4G 512M 256M; do
+  for tick in 10ms 1ms; do
+    expect 1 'still silent at 3601s' --workload flood --memory $memory --tick $tick --cut-link-at 1s --wait-for-link 1h
+  done
+done
