@@ -487,6 +487,12 @@ fn Transfer.wait_for_answer(
     applied == if ticks_done < 1_000_000.ceil_div(ticking.tick.micros()) { throttle } else { 0 }
   }
 
+  // No time is spent on where the guest's writes went while the link is down.
+  claim before Plant.collect_written(collecting, _, _) {
+    now = (old self).now(collecting)
+    not (old @link).is_down_in(now, now)
+  }
+
   for ticks in 0..@wait / plant.tick {
     invariant plant.received.size == (old plant).received.size + ticks
     invariant is_same_guest(plant, old plant) and @is_same_as(old self)

@@ -59,3 +59,14 @@ for memory in 4G 512M 256M; do
     expect 1 'still silent at 3601s' --workload flood --memory $memory --tick $tick --cut-link-at 1s --wait-for-link 1h
   done
 done
+
+# However busy the job is, a silence is quick, whether or not it ends.
+for workload in historian database camera flood; do
+  busy="--workload $workload --rate 100000000 --wait-for-link 1h"
+  # shellcheck disable=SC2086
+  {
+    expect 1 'still silent at 3600.01s' $busy --memory 64G --cut-link-at 10ms
+    expect 1 'still silent at 3600.01s' $busy --memory 64G --outage 10ms+2h
+    expect 1 'silent from 10ms to 3540.01s' $busy --memory 1G --outage 10ms+59m --cut-link-at 3540.1s
+  }
+done
