@@ -313,7 +313,22 @@ spec fn is_tracked(plant: Plant, dirty: PageSet) -> Bool {
   plant.selector == :original and plant.original.has_logged_nothing() and lacks_only(plant, dirty)
 }
 
-// What's true just after each tick.
+// The same, but for the writes that are still to be collected from the original's log.
+spec fn is_tracked_or_logged(plant: Plant, dirty: PageSet) -> Bool {
+  guest = plant.original
+  plant.selector == :original and every page in 0..plant.page_count() {
+    page == control.state_page
+      or dirty.has(page)
+      or if page < control.page_count {
+        plant.is_current(page) or guest.memory.written.has(page)
+      } else {
+        plant.journal.last_copy(page) is some(copied)
+          and guest.registers.job.leaves_alone(page, copied, guest.writes_collected)
+      }
+  }
+}
+
+// What's true just after each tick, unless the link is down.
 spec fn is_up_to_date(plant: Plant, dirty: PageSet) -> Bool {
   is_tracked(plant, dirty)
     and plant.paused_for == 0s
@@ -370,7 +385,8 @@ fn Transfer.copy_round(
   proved require is_up_to_date(plant, @sweep.dirty)
   proved require @link.round_trip(1) <= plant.tick and @ticks_before <= plant.received.size
   claim terminates
-  claim is_up_to_date(plant, @sweep.dirty)
+  claim plant.selector == :original
+  claim if result is :copied(_, _) { is_up_to_date(plant, @sweep.dirty) }
   claim is_same_guest(plant, old plant) and @is_same_as(old self)
   claim plant.received.size >= old plant.received.size
   claim if result is :silent_since(sent_at) {
@@ -460,14 +476,14 @@ fn Transfer.wait_for_answer(
     and @is_same_as(old self)
     and @sweep.cursor == old @sweep.cursor
   claim plant.received.size >= old plant.received.size
+  claim plant.selector == :original
   claim if @wait < plant.tick {
     result is none and identical(plant, old plant) and identical(self, old self)
-  } else {
-    is_up_to_date(plant, @sweep.dirty)
   }
 
   claim if result is some(ended_at) {
-    ended_at == @now(plant)
+    is_up_to_date(plant, @sweep.dirty)
+      and ended_at == @now(plant)
       and @is_batch_answered(plant, skips_state_page)
       and is_real(Silence { began_at, ended_at }, @link, plant.tick, @wait)
       and @outages_left(plant) < (old self).outages_left(old plant)
@@ -499,7 +515,7 @@ fn Transfer.wait_for_answer(
     invariant if ticks == 0 {
       identical(plant, old plant) and identical(self, old self)
     } else {
-      is_up_to_date(plant, @sweep.dirty)
+      is_tracked_or_logged(plant, @sweep.dirty)
     }
 
     invariant @now(plant) == began_at + plant.tick * ticks
@@ -507,8 +523,12 @@ fn Transfer.wait_for_answer(
       @link.is_down_in(began_at + plant.tick * tries, began_at + plant.tick * tries + plant.tick)
     }
 
-    _ = @run_tick(edit plant, if plant.tick * ticks < throttled_silence { throttle } else { 0 })
+    plant.advance(if plant.tick * ticks < throttled_silence { throttle } else { 0 })
     proof ticks_add_up(plant.tick, (old plant).received.size - @ticks_before, ticks)
+
+    // If not even an empty batch would be answered, it doesn't matter yet which pages are dirty.
+    if @link.fate(@now(plant), 0) is not :acknowledged { continue }
+    _ = plant.collect_written(edit @log, edit @sweep.dirty)
     if @is_batch_answered(plant, skips_state_page) { return @now(plant) }
   }
 
