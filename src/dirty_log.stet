@@ -88,7 +88,12 @@ fn pages_written(job: Job, from: Size, to: Size) -> PageSet {
   claim result.count() <= max(to - from, 0)
 
   var written = PageSet.empty(job.page_count), buffer = [u32(0); 512], first = from
-  while first < to {
+  var first_unwritten = control.page_count
+
+  // A long silence leaves billions of writes, and once every page has one the rest add nothing.
+  while first < to and first_unwritten < job.page_count {
+    invariant every page in control.page_count..first_unwritten { written.has(page) }
+
     edit pages = buffer[..min(to - first, buffer.size)]
     job.find_pages(first, edit pages)
     for at, page in pages {
@@ -99,6 +104,7 @@ fn pages_written(job: Job, from: Size, to: Size) -> PageSet {
     }
 
     first += pages.size
+    while written.has(first_unwritten) { first_unwritten += 1 }
   }
 
   written

@@ -32,3 +32,11 @@ test "a tick's pages are the same when cores share its writes" {
   var log = DirtyLog.new(job.page_count)
   expect_exact_log(edit log, job, 77, 77 + min_shared_writes + each(-1, 0, 3))
 }
+
+test "a long silence's pages are the same, whether or not its writes reach all of them" (
+  seed: u64,
+) {
+  job = Job { workload: each(:database, :flood), seed, page_count: each(64, 65, 700) }
+  var log = DirtyLog.new(job.page_count)
+  expect_exact_log(edit log, job, 77, 77 + each(5000, 40_000))
+}
