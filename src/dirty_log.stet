@@ -20,6 +20,7 @@ pub fn DirtyLog.collect(edit self, job: Job, from: Size, to: Size, edit dirty: P
   claim dirty.has_grown_from(old dirty)
   claim every number in from..to { dirty.has(job.page_of(number)) }
   claim dirty.count() <= (old dirty).count() + job.most_pages(max(to - from, 0))
+  claim result <= job.most_pages(max(to - from, 0))
 
   if to <= from { return 0 }
   if not job.is_scattered() { return collect_ring(job, from, to, edit dirty) }
@@ -53,6 +54,7 @@ fn collect_many(job: Job, from: Size, to: Size, edit dirty: PageSet) -> Size {
   claim dirty.has_grown_from(old dirty)
   claim every number in from..to { dirty.has(job.page_of(number)) }
   claim dirty.count() <= (old dirty).count() + to - from
+  claim result <= to - from
 
   var written = PageSet.empty(job.page_count)
   logs = log_parts(job, from, to)
@@ -116,6 +118,7 @@ fn collect_ring(job: Job, from: Size, to: Size, edit dirty: PageSet) -> Size {
   claim dirty.has_grown_from(old dirty)
   claim every number in from..to { dirty.has(job.page_of(number)) }
   claim dirty.count() <= (old dirty).count() + job.most_pages(to - from)
+  claim result <= job.most_pages(to - from)
 
   (ring, per_page) = (job.ring_pages(), job.records_per_page())
   first = from / per_page % ring

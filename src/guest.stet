@@ -83,6 +83,7 @@ pub fn Guest.collect_written(edit self, edit log: DirtyLog, edit dirty: PageSet)
     dirty.has(control.state_page)
       and dirty.count()
         <= (old dirty).count() + control.pages_written_per_tick + @registers.job.most_pages(writes)
+      and result <= control.pages_written_per_tick + @registers.job.most_pages(writes)
   }
 
   by_job = log.collect(@registers.job, @writes_collected, @registers.writes_done, edit dirty)

@@ -159,6 +159,9 @@ pub fn migrate(
       is_real(silence, link, plant.tick, wait)
     }
 
+    invariant policy.excused == count_excused(rounds[old rounds.size..])
+    invariant excuses_few(rounds[old rounds.size..], link, plant.tick, max_throttle, max_pause)
+
     // This is why it only gives up on a guest that never fitted, and wasn't sure to.
     invariant if is_sure_to_fit {
       policy.throttle < max_throttle
@@ -170,7 +173,9 @@ pub fn migrate(
       }
     }
 
-    // An interrupted round may restore the policy's patience, but the outages come to an end.
+    invariant if is_sure_to_fit { policy.skips_state_page() == policy.is_retrying() }
+
+    // An excused round may restore the policy's patience, but the outages come to an end.
     decreases (
       transfer.outages_left(plant),
       Int(silences.size > silences_before),
@@ -201,7 +206,12 @@ pub fn migrate(
       decision: policy.decide(left, working_set, is_interrupted: silences.size > silences_before),
     }
 
+    prove if working_set <= capacity { fits_in_pause(link, plant.tick, max_pause, working_set) }
+    prove if is_sure_to_fit and throttle == max_throttle { working_set <= capacity }
+    spec earlier = rounds[old rounds.size..]
     rounds.push(round)
+    prove rounds[old rounds.size..] == earlier + [round]
+    prove excuses_few(rounds[old rounds.size..], link, plant.tick, max_throttle, max_pause)
     silences_before = silences.size
     match round.decision {
       :pause => {
@@ -274,11 +284,12 @@ spec fn excuses_few(
   max_throttle: Throttle,
   max_pause: MaxPause?,
 ) -> Bool {
-  every at, round in rounds {
-    if round.decision == :catch_up and count_excused(rounds[..at]) >= 3 {
-      round.throttle == max_throttle and fits_in_pause(link, tick, max_pause, round.working_set)
+  last = rounds.last() else return true
+  earlier = rounds[..rounds.size - 1]
+  excuses_few(earlier, link, tick, max_throttle, max_pause)
+    and if last.decision == :catch_up and count_excused(earlier) >= 3 {
+      last.throttle == max_throttle and fits_in_pause(link, tick, max_pause, last.working_set)
     }
-  }
 }
 
 // Whether the link was down in the tick of every try that the wait allows.
@@ -414,6 +425,9 @@ fn Transfer.copy_round(
     @sweep.dirty.count() <= max((old @sweep.dirty).count() - Int(skips_state_page), most_pages)
   }
 
+  // So a guest that's sure to fit has a forecast that fits, at the highest throttle.
+  claim if result is :copied(_, working_set) { working_set <= most_pages }
+
   batch_limit = @link.pages_within(plant.tick)
   var sent = 0, written = 0, ticks = 0
   loop {
@@ -426,6 +440,7 @@ fn Transfer.copy_round(
       @sweep.dirty.count() <= max((old @sweep.dirty).count(), most_pages)
     }
 
+    invariant written <= ticks * most_pages
     decreases @sweep.dirty.words.size * group_pages - @sweep.cursor
 
     if not @is_batch_answered(plant, skips_state_page) {
@@ -570,7 +585,7 @@ fn Transfer.run_tick(edit self, edit plant: Plant, throttle: Throttle) -> Size {
   claim terminates
   claim is_up_to_date(plant, @sweep.dirty) and is_same_guest(plant, old plant)
   claim if old plant.paused_for == 0s {
-    @sweep.dirty.count() <= (old @sweep.dirty).count() + most_pages
+    @sweep.dirty.count() <= (old @sweep.dirty).count() + most_pages and result <= most_pages
   }
 
   claim @is_same_as(old self) and @sweep.cursor == old @sweep.cursor

@@ -62,10 +62,16 @@ pub fn Policy.decide(edit self, left: Size, working_set: Size, is_interrupted: B
       and left > @pause_capacity
       and (old @excused < 3 or (old @throttle == @max_throttle and working_set <= @pause_capacity)))
   claim @excused == old @excused + Int(result is :catch_up)
-  claim if result is :catch_up { not @is_retrying() }
-  claim if result is :give_up { @throttle == @max_throttle and (old self).is_retrying() }
+  claim if result is :copy_again | :throttle | :catch_up { not @is_retrying() }
+  claim if result is :pause | :shorten {
+    @is_retrying() == (old self).is_retrying()
+      and @skips_state_page() == (old self).skips_state_page()
+  }
+
+  claim if result is :give_up { (old self).is_retrying() }
   claim if result is :retry | :give_up {
-    @smallest_left == old @smallest_left
+    @throttle == @max_throttle
+      and @smallest_left == old @smallest_left
       and 100 * (@smallest_left - left)
         <= if working_set <= @pause_capacity { 0 } else { @smallest_left }
   }
