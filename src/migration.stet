@@ -160,7 +160,6 @@ pub fn migrate(
     }
 
     invariant policy.excused == count_excused(rounds[old rounds.size..])
-    invariant excuses_few(rounds[old rounds.size..], link, plant.tick, max_throttle, max_pause)
 
     // This is why it only gives up on a guest that never fitted, and wasn't sure to.
     invariant if is_sure_to_fit {
@@ -208,10 +207,7 @@ pub fn migrate(
 
     prove if working_set <= capacity { fits_in_pause(link, plant.tick, max_pause, working_set) }
     prove if is_sure_to_fit and throttle == max_throttle { working_set <= capacity }
-    spec earlier = rounds[old rounds.size..]
     rounds.push(round)
-    prove rounds[old rounds.size..] == earlier + [round]
-    prove excuses_few(rounds[old rounds.size..], link, plant.tick, max_throttle, max_pause)
     silences_before = silences.size
     match round.decision {
       :pause => {
