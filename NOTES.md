@@ -20,7 +20,7 @@ These hold however the link comes and goes.
 - A round is one pass over the dirty pages. It ends on a tick, and fills its last batch from the next pass, so the first round can send more pages than memory has.
 - A round is shrinking if it leaves over an eighth fewer pages than the best round at that throttle. If it doesn't, the background job loses at least a quarter of its remaining speed, and more if the working set would still fill over half of a pause.
 - By default throttling takes away at most 99%, and a guest that's still too busy isn't moved. The operator can allow 100%.
-- A guest is *sure to fit* if the most pages that it can write in a tick, at the highest throttle allowed, cross in a pause. That's worked out from the job's rate. A busier guest is paused as soon as a round leaves few enough pages, but it can be given up on when more tries would have worked: `--bandwidth 10 --rate 7500` stays, though `--rate 9000` moves.
+- A guest is *sure to fit* if the most pages that it can write in a tick, at the highest throttle allowed, cross in a pause. That's worked out from the job's rate. A busier guest is paused as soon as a round leaves few enough pages, but it can be given up on when more tries would have worked.
 - A round's forecast *fits* if its working set fits in a pause. At the highest throttle, such a round has made *progress* if it leaves fewer pages than the best, and any other only if it leaves over 1% fewer. A round with no progress leaves the best as it was, and the migration gives up after three in a row.
 - After a round with no progress whose forecast fits, the next leaves out the control loop's state page, which the next tick rewrites anyway. That frees the one place that the guest may need to gain ground. If that round leaves few enough pages, but its pause is put off or called off, the round after it leaves the page out too.
 - If the remainder fits but the working set is over an eighth smaller, one more round is run to shorten the pause. That happens only once, and only if the guest is sure to fit, since the chance may not come again.

@@ -22,7 +22,7 @@ Build it with `stet release -o out/furnace-migrate`, and then:
     They match a run with no migration. The glass is at 1448.9 C.
     The background job made 329,070 of its usual 365,400 writes.
 
-The *working set* is how many different pages the guest writes in one tick, averaged over the round. No number of rounds can get the remainder much below that, so the *forecast* is the pause that it alone would need.
+The *working set* is how many different pages the guest writes in one tick, averaged over the round. No number of rounds can get the remainder much below that, so the *forecast* is the pause that it alone would need. At the highest throttle, three rounds in a row with no progress end the migration. If the forecast doesn't fit in a pause, progress means leaving over 1% fewer pages than the best round did.
 
 It exits with 0 if the controller moved, 1 if the original carries on, and 2 for a wrong option. `--help` lists the options. Some to try, timed on four cores:
 
@@ -48,7 +48,7 @@ By default, a pause only has to end before the next tick. If the plant can't sta
 
     Moved at 2.49s, in a pause of 1.155ms for the last 26 pages.
 
-If that isn't enough, the original carries on. The option can only shorten the pause: whatever it allows, a pause still ends before the next tick.
+If that isn't enough, the original carries on. The option can only shorten the pause: whatever it allows, a pause still ends before the next tick. So a refusal names the limit if it's shorter than a tick, and otherwise the tick.
 
 ## When the link drops
 `--outage START+LENGTH` takes the link down for a while, and may be given many times. `--cut-link-at` takes it down for good. By default, one unanswered message ends the migration. With `--wait-for-link`, of up to an hour, the original tries again after each tick, and keeps all that was acknowledged:
@@ -62,14 +62,20 @@ If that isn't enough, the original carries on. The option can only shorten the p
     The link was silent from 2.47s to 2.5s, and a pause was called off.
     Moved at 2.53s, in a pause of 5.160ms for the last 148 pages.
 
-Each silence has the whole wait. A second into one, the background job gets its full speed back until the link answers. The round that a silence interrupts never throttles the job harder or gives up, but later rounds can, if they clear its backlog too slowly. NOTES.md has the exact rules.
+Each silence has the whole wait. A second into one, the background job gets its full speed back until the link answers. A round that a silence interrupts is *excused*: it doesn't throttle the job harder or give up. After three of those, such a round is judged like any other, unless it's at the highest throttle and its forecast fits. NOTES.md has the exact rules.
+
+## Limits
+- **A large `flood` can need both memories whole.** The slower the link, the more writes there are to replay. `--workload flood --max-throttle 100 --memory 4G` takes 1.1 GiB with `--bandwidth 350`, and 8.2 GiB with `--bandwidth 300`.
+- **`flood` is slow over a slow link.** `--workload flood --memory 512M --bandwidth 10` takes about 40 s to move with `--max-throttle 100`, and 10 s to say that it stays with `--max-throttle 0`.
+- **An outage's backlog can get the job throttled,** if the rounds after the excused one clear it too slowly. `--workload camera --memory 64M --rate 27000` moves with no throttle, but is throttled by 46% with `--outage 780ms+500ms --wait-for-link 5s`.
+- **Three tries can be too few** for a guest that only fits in some of its ticks. `--bandwidth 10 --rate 7500` stays, though the busier `--rate 9000` moves. An outage can cost such a guest its move too: `--rate 30000 --max-throttle 0` moves, but stays with `--outage 3.05s+3s --wait-for-link 5s`.
 
 ## How it runs
 The rounds only need to know which pages are written, and the background job's writes can be worked out from their numbers. So a run has two parts:
 1. **The migration** runs tick by tick on a dirty log. The control loop's four pages are written and copied at once. For the job's pages, a journal notes which were sent, and after how many writes.
 2. **The replay** takes each of the job's pages through its history, on all cores. It boots the page, makes each write and each copy to the spare in their order, and compares the two. Then it drops the page, so neither memory is held whole.
 
-The replay is only run after a handover, and takes time for every write since the guest was booted, including those made while the link was silent. The job's writes after the handover, in a migration that fails, and in the run with no migration are counted but not made, since nothing reads them.
+The replay is only run after a handover, and takes time for every write since the guest was booted, including those made while the link was silent. The job's writes after the handover, in a migration that fails, and in the run with no migration are counted but not made, since nothing reads them. While the link is down, the migration doesn't even look up which pages they go to. It catches up when the link is back, and stops early once every page is dirty.
 
 Most runs need a few MiB. To replay them, `database` and `flood` need two bytes or more for each write, and once their writes outnumber memory's words, they hold both memories whole. Short of that, but past two billion writes, each core also holds up to 1/64 of the guest's size. The journal takes about 0.05% of the guest's size, and more with each round. Each tick takes about 35 bytes.
 
@@ -92,16 +98,19 @@ These hold for any guest, link, tick, limit on the pause, outages and wait, barr
 - The link is only reported as failed if the whole wait ran out, and it was down at some moment between each try and the next tick. The last try is the latest that the wait allows, and the migration ends there.
 - Each silence that's reported began with a real outage, within a tick of its start, and ended within the wait, with the link up. That none is left out of the report is only tested.
 - While the original waits for an answer, the job has its throttle for one second, rounded up to whole ticks, and none after that. That the throttle comes back afterward is only tested.
+- While it waits, it only looks up the pages that the guest wrote at a moment when the link is up.
 
 **How it ends**
 
 Pages fit in a pause if it would be shorter than a tick, and no longer than any `--max-pause`.
 - Every migration ends.
+- Beyond three, no round is excused unless it's at the highest throttle and its forecast fits.
+- A round whose forecast doesn't fit only counts as progress if it leaves over 1% fewer pages than the best.
 - It's refused at the start if the control loop's own two pages don't fit in a pause, and only then.
 - Unless a wait runs out, the guest moves if the most pages that it can write in a tick, at the highest throttle, fit in a pause.
 - Over a link that stays up, the guest also moves if any round leaves few enough pages for a pause.
 
-The last two are proved for the program's own counts of pages, and a count that's too high could keep a guest from moving. A tick's count is proved to be at most the control loop's two pages and one for each write. Beyond that, the counts are only tested. The one for `historian` can be a page too high, so a guest that only just fits may stay (see REVIEWS.md).
+The last two are proved for the program's own counts of pages, and a count that's too high could keep a guest from moving. A tick's count is proved to be at most the control loop's two pages and one for each write. Beyond that, the counts are only tested. The one for `historian` can be a page too high, and it's only tested that such a guest still moves over a sound link, if the pages that it really writes in each tick fit.
 
 The proofs stop at what `migrate` is given and returns, and at the two comparisons below. Passing it the options and making the report from its results are only tested, and so is that a run doesn't panic.
 
@@ -110,7 +119,8 @@ If there's a handover, the command compares the two machines, word for word, as 
 
 ## What's only tested
 - The report's numbers, and every byte of both memories when the migration ends, equal those of a plain version that makes each write and copy as it happens (test/plain.stet). The tests try that on generated guests of up to about 600 pages, with and without outages and a limit on the pause, and test/real_size.stet on each workload at 65,536.
-- Which rounds count as interrupted. Given that, it's proved that such a round never raises the throttle or gives up.
+- Which rounds count as interrupted. Given that, it's proved which of them are excused, and that those never raise the throttle or give up.
+- Whether a refusal names the limit or the tick.
 - The working set, the forecast, each round's counts of pages sent and left, how hard to throttle, how many writes that leaves the job, and that the throttle is lifted afterward.
 - The furnace's physics, and that the controller holds its temperature.
-- The speed, though test/run.sh only notices a run that takes over a minute, and the memory that a guest of 64 GiB takes (slow/large_guest.sh, which is run by hand).
+- The speed, though test/run.sh only notices a run that takes over 20 s, and the memory that a guest of 64 GiB takes (slow/large_guest.sh, which is run by hand).

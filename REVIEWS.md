@@ -1,4 +1,5 @@
 # Reviews
+The three bugs below have since been fixed, and the owner has settled all six questions. README.md and NOTES.md say what holds today.
 
 ## 2027-01-06, at f32ffa5
 Two bugs were found: one is slow, and one refuses a guest that fits. Neither puts the furnace or the copy at risk. Times are on four cores.
