@@ -205,6 +205,7 @@ pub fn migrate(
       decision: policy.decide(left, working_set, is_interrupted: silences.size > silences_before),
     }
 
+    // This is why a guest that's sure to fit is always excused at the highest throttle.
     prove if working_set <= capacity { fits_in_pause(link, plant.tick, max_pause, working_set) }
     prove if is_sure_to_fit and throttle == max_throttle { working_set <= capacity }
     rounds.push(round)
