@@ -1,10 +1,18 @@
-// These tests run the real main on a simulated machine.
+// Runs the real main on a simulated machine. The tests of its options are here, and those of what
+// it reports are in command/, with a file for each subject.
 import server/scenarios { CommandResult, run_command }
 
-fn with_tool(scene: fn()) { scenarios.run(main, autostart: false, scene) }
+pub fn with_tool(scene: fn()) { scenarios.run(main, autostart: false, scene) }
 
-fn run_small(options: Str) -> CommandResult {
+pub fn run_small(options: Str) -> CommandResult {
   run_command("--memory 1M --tick 1ms --before 5ms --after 5ms {options}")
+}
+
+// Expects all that the command prints, with nothing on standard error.
+pub fn expect_report(options: Str, exit_code: u8, stdout: Str) {
+  with_tool(() => {
+    expect run_command(options) == CommandResult { exit_code, stdout }
+  })
 }
 
 test "a whole report, of a guest that has to be throttled" with scenarios {
@@ -61,12 +69,6 @@ test "each reason to stay is given, with exit code 1" with scenarios {
     expect result.exit_code == 1 and result.stderr == ""
     expect result.stdout.contains("\n\nNot moved: {reason}.\nThe original carries on")
     expect result.stdout.contains("then 0 from the spare.")
-  })
-}
-
-test "a link that fails after the last acknowledgment doesn't matter" with scenarios {
-  with_tool(() => {
-    expect run_small("--workload idle --cut-link-at 11.3ms") == run_small("--workload idle")
   })
 }
 
@@ -129,212 +131,6 @@ test "the rate that a report begins with accounts for the usual writes that it e
     stated_rate = number_after(stdout, "Background job: {workload}, ")
     milliseconds = number_after(stdout, "The furnace got ")
     expect number_after(stdout, "of its usual ") == stated_rate * milliseconds / 1000
-  })
-}
-
-test "an outage that touches no message goes unnoticed" with scenarios {
-  with_tool(() => {
-    result = run_command("--memory 64K --outage 1ms+9ms")
-    expect result.exit_code == 0 and result == run_command("--memory 64K")
-  })
-}
-
-test "with no wait, an outage ends the migration as a cut does" with scenarios {
-  with_tool(() => {
-    result = run_small("--outage 1s+1s --outage 3ms+1us")
-    expect result.exit_code == 1 and result == run_small("--cut-link-at 3ms")
-  })
-}
-
-test "each silence that ended has a line, and a wait that ran out gives its last try"
-    with scenarios {
-  lines = """
-
-    The link was silent from 1ms to 3ms.
-    The link was silent from 4ms to 5ms.
-    Not moved: the link failed in round 1, and the pages sent at 7ms weren't acknowledged.
-    The link was still silent at 9ms, the last try.
-    The original carries on at full speed.
-    The furnace got 19 commands: 19 from the original, then 0 from the spare.
-    """
-  with_tool(() => {
-    result = run_small("--outage 4ms+1ms --outage 1ms+2ms --cut-link-at 7ms --wait-for-link 2.5ms")
-    expect result.exit_code == 1 and result.stdout.contains("each way\n{lines}")
-  })
-}
-
-test "the report of a silence in the first round" with scenarios {
-  stdout = """
-    Guest: 65,536 pages of 4 KiB, a control tick every 10ms
-    Background job: database, 15,000 writes a second
-    Link: 1,000 Mbit/s, 0.1ms each way
-
-    round  ended at  throttle  pages sent  pages left  working set  pause forecast  next
-        1    2.700s        0%      65,560       5,752          150         5.226ms  interrupted: copy again
-        2    2.910s        0%       6,258       1,329          150         5.226ms  copy again
-        3    2.970s        0%       1,788         321          150         5.226ms  copy again
-        4    2.980s        0%         298         173          151         5.259ms  copy again, to shorten the pause
-        5    2.990s        0%         173         151          151         5.259ms  pause
-
-    The link was silent from 1s to 1.5s.
-    Moved at 2.99s, in a pause of 5.259ms for the last 151 pages.
-    At handover the spare's memory and registers equaled the original's.
-    The furnace got 499 commands: 399 from the original, then 100 from the spare.
-    They match a run with no migration. The glass is at 1448.7 C.
-    The background job made 74,771 of its usual 74,850 writes.
-
-    """
-  with_tool(() => {
-    result = run_command("--outage 1s+500ms --wait-for-link 5s")
-    expect result == CommandResult { stdout }
-  })
-}
-
-test "the report of a pause that's called off" with scenarios {
-  stdout = """
-    Guest: 65,536 pages of 4 KiB, a control tick every 10ms
-    Background job: database, 15,000 writes a second
-    Link: 1,000 Mbit/s, 0.1ms each way
-
-    round  ended at  throttle  pages sent  pages left  working set  pause forecast  next
-        1    2.200s        0%      65,560       5,498          150         5.226ms  copy again
-        2    2.400s        0%       5,960       1,288          150         5.226ms  copy again
-        3    2.450s        0%       1,490         447          149         5.193ms  copy again
-        4    2.470s        0%         591         150          151         5.259ms  pause
-        5    2.510s        0%         298         346          149         5.193ms  interrupted: copy again
-        6    2.530s        0%         494         148          149         5.193ms  pause
-
-    The link was silent from 2.47s to 2.5s, and a pause was called off.
-    Moved at 2.53s, in a pause of 5.160ms for the last 148 pages.
-    At handover the spare's memory and registers equaled the original's.
-    The furnace got 453 commands: 353 from the original, then 100 from the spare.
-    They match a run with no migration. The glass is at 1448.6 C.
-    The background job made 67,794 of its usual 67,950 writes.
-
-    """
-  with_tool(() => {
-    result = run_command("--outage 2.472s+25ms --wait-for-link 1s")
-    expect result == CommandResult { stdout }
-  })
-}
-
-test "the report of a long silence while the guest is throttled" with scenarios {
-  stdout = """
-    Guest: 65,536 pages of 4 KiB, a control tick every 10ms
-    Background job: camera, 60,000 writes a second
-    Link: 1,000 Mbit/s, 0.1ms each way
-
-    round  ended at  throttle  pages sent  pages left  working set  pause forecast  next
-        1    2.200s        0%      65,560      16,363          602        20.066ms  copy again
-        2    2.750s        0%      16,390      11,996          602        20.066ms  copy again
-        3    3.300s        0%      16,390      12,225          602        20.066ms  not shrinking: throttle
-        4    6.850s       76%      16,390       7,094          146         5.094ms  interrupted: copy again
-        5    7.310s       76%      13,574         146          146         5.094ms  pause
-
-    The link was silent from 3.5s to 6.5s.
-    Moved at 7.31s, in a pause of 5.094ms for the last 146 pages.
-    At handover the spare's memory and registers equaled the original's.
-    The furnace got 931 commands: 831 from the original, then 100 from the spare.
-    They match a run with no migration. The glass is at 1449.7 C.
-    The background job made 466,638 of its usual 558,600 writes.
-
-    """
-  with_tool(() => {
-    result = run_command("--workload camera --outage 3.5s+3s --wait-for-link 10s")
-    expect result == CommandResult { stdout }
-  })
-}
-
-test "the report of outages that overlap, and then a wait that runs out" with scenarios {
-  stdout = """
-    Guest: 65,536 pages of 4 KiB, a control tick every 10ms
-    Background job: database, 15,000 writes a second
-    Link: 1,000 Mbit/s, 0.1ms each way
-
-    round  ended at  throttle  pages sent  pages left  working set  pause forecast  next
-        1    2.250s        0%      65,560       5,510          150         5.226ms  interrupted: copy again
-
-    The link was silent from 500ms to 550ms.
-    Not moved: the link failed in round 2, and the pages sent at 2.42s weren't acknowledged.
-    The link was still silent at 2.47s, the last try.
-    The original carries on at full speed.
-    The furnace got 447 commands: 447 from the original, then 0 from the spare.
-    They match a run with no migration. The glass is at 1448.6 C.
-    The background job made 67,050 of its usual 67,050 writes.
-
-    """
-  with_tool(() => {
-    result = run_command(
-      "--outage 2.42s+100ms --outage 500ms+30ms --outage 520ms+30ms --wait-for-link 50ms"
-    )
-    expect result == CommandResult { exit_code: 1, stdout }
-  })
-}
-
-test "the report of a cut during the pause, with a wait" with scenarios {
-  stdout = """
-    Guest: 65,536 pages of 4 KiB, a control tick every 10ms
-    Background job: database, 15,000 writes a second
-    Link: 1,000 Mbit/s, 0.1ms each way
-
-    round  ended at  throttle  pages sent  pages left  working set  pause forecast  next
-        1    2.200s        0%      65,560       5,498          150         5.226ms  copy again
-        2    2.400s        0%       5,960       1,288          150         5.226ms  copy again
-        3    2.450s        0%       1,490         447          149         5.193ms  copy again
-        4    2.470s        0%         591         150          151         5.259ms  pause
-
-    Not moved: the link failed in the pause at 2.47s, which was called off after 5.226ms.
-    The link was still silent at 4.47s, the last try.
-    The original carries on at full speed.
-    The furnace got 647 commands: 647 from the original, then 0 from the spare.
-    They match a run with no migration. The glass is at 1448.9 C.
-    The background job made 96,971 of its usual 97,050 writes.
-
-    """
-  with_tool(() => {
-    result = run_command("--cut-link-at 2.472s --wait-for-link 2s")
-    expect result == CommandResult { exit_code: 1, stdout }
-  })
-}
-
-test "the report of an outage between two messages" with scenarios {
-  stdout = """
-    Guest: 16 pages of 4 KiB, a control tick every 10ms
-    Background job: database, 15,000 writes a second
-    Link: 1,000 Mbit/s, 0.1ms each way
-
-    round  ended at  throttle  pages sent  pages left  working set  pause forecast  next
-        1    0.010s        0%          16          11           11         0.662ms  pause
-
-    Moved at 10ms, in a pause of 0.662ms for the last 11 pages.
-    At handover the spare's memory and registers equaled the original's.
-    The furnace got 201 commands: 101 from the original, then 100 from the spare.
-    They match a run with no migration. The glass is at 1448.0 C.
-    The background job made 30,140 of its usual 30,150 writes.
-
-    """
-  with_tool(() => {
-    result = run_command("--memory 64K --outage 1ms+9ms")
-    expect result == CommandResult { stdout }
-  })
-}
-
-test "the report of a blip with no wait" with scenarios {
-  stdout = """
-    Guest: 65,536 pages of 4 KiB, a control tick every 10ms
-    Background job: database, 15,000 writes a second
-    Link: 1,000 Mbit/s, 0.1ms each way
-
-    Not moved: the link failed in round 1, and the pages sent at 1s weren't acknowledged.
-    The original carries on at full speed.
-    The furnace got 300 commands: 300 from the original, then 0 from the spare.
-    They match a run with no migration. The glass is at 1448.2 C.
-    The background job made 45,000 of its usual 45,000 writes.
-
-    """
-  with_tool(() => {
-    result = run_command("--outage 1s+1ms")
-    expect result == CommandResult { exit_code: 1, stdout }
   })
 }
 
@@ -784,26 +580,5 @@ test "such a guest moves however long it has run" with scenarios {
       result = run_command("--workload historian --max-throttle 0 --before {before} {options}")
       expect result.exit_code == 0
     }
-  })
-}
-
-test "the report of an hour's wait on a dead link, with a large flood" with scenarios {
-  set_time_limit(120s)
-  stdout = """
-    Guest: 1,048,576 pages of 4 KiB, a control tick every 10ms
-    Background job: flood, 5,000,000 writes a second
-    Link: 1,000 Mbit/s, 0.1ms each way
-
-    Not moved: the link failed in round 1, and the pages sent at 1s weren't acknowledged.
-    The link was still silent at 3601s, the last try.
-    The original carries on at full speed.
-    The furnace got 360,300 commands: 360,300 from the original, then 0 from the spare.
-    They match a run with no migration. The glass is at 1449.7 C.
-    The background job made 18,015,000,000 of its usual 18,015,000,000 writes.
-
-    """
-  with_tool(() => {
-    result = run_command("--workload flood --memory 4G --cut-link-at 1s --wait-for-link 1h")
-    expect result == CommandResult { exit_code: 1, stdout }
   })
 }
