@@ -84,3 +84,25 @@ test "the rate that a report begins with accounts for the usual writes that it e
     expect number_after(stdout, "of its usual ") == stated_rate * milliseconds / 1000
   })
 }
+
+test "--before and --after are rounded up to whole ticks" {
+  expect_report(
+    "--workload idle --rate 500 --memory 64K --before 15ms --after 1us",
+    exit_code: 0,
+    """
+      Guest: 16 pages of 4 KiB, a control tick every 10ms
+      Background job: idle, 0 writes a second
+      Link: 1,000 Mbit/s, 0.1ms each way
+
+      round  ended at  throttle  pages sent  pages left  working set  pause forecast  next
+          1    0.010s        0%          16           2            2         0.367ms  pause
+
+      Moved at 10ms, in a pause of 0.367ms for the last 2 pages.
+      At handover the spare's memory and registers equaled the original's.
+      The furnace got 4 commands: 3 from the original, then 1 from the spare.
+      They match a run with no migration. The glass is at 1448.0 C.
+      The background job made 0 of its usual 0 writes.
+
+      """,
+  )
+}

@@ -42,6 +42,40 @@ test "a guest is throttled after three excused rounds, though every round has a 
     """)
 }
 
+test "a hopeless guest is given up on after three excused rounds, though the blips go on" {
+  expect_report(
+    "--workload camera --bandwidth 15 --memory 1M --max-throttle 50 --wait-for-link 1s --outage 100ms+1ms --outage 700ms+1ms --outage 900ms+1ms --outage 1050ms+1ms --outage 1200ms+1ms --outage 1400ms+1ms",
+    exit_code: 1,
+    """
+      Guest: 256 pages of 4 KiB, a control tick every 10ms
+      Background job: camera, 60,000 writes a second
+      Link: 15 Mbit/s, 0.1ms each way
+
+      round  ended at  throttle  pages sent  pages left  working set  pause forecast  next
+          1    0.650s        0%         256          65           65       142.607ms  interrupted: copy again
+          2    0.830s        0%          68          65           65       142.607ms  interrupted: copy again
+          3    1.000s        0%          64          65           65       142.607ms  interrupted: copy again
+          4    1.170s        0%          64          65           65       142.607ms  not shrinking: throttle
+          5    1.340s       50%          64          65           65       142.607ms  not shrinking: try again
+          6    1.520s       50%          68          65           65       142.607ms  not shrinking: try again
+          7    1.680s       50%          64          65           65       142.607ms  not shrinking: give up
+
+      The link was silent from 100ms to 110ms.
+      The link was silent from 700ms to 710ms.
+      The link was silent from 900ms to 910ms.
+      The link was silent from 1.05s to 1.06s.
+      The link was silent from 1.2s to 1.21s.
+      The link was silent from 1.4s to 1.41s.
+      Not moved: at a throttle of 50%, the 65 pages left can't cross within a tick of 10ms.
+      The original carries on at full speed.
+      The furnace got 368 commands: 368 from the original, then 0 from the spare.
+      They match a run with no migration. The glass is at 1448.3 C.
+      The background job made 205,500 of its usual 220,800 writes.
+
+      """,
+  )
+}
+
 test "a fourth round is excused at the highest throttle, if its forecast fits" {
   expect_report(
     "--workload historian --memory 4M --bandwidth 100 --max-throttle 0 --wait-for-link 1s {blips(250ms, 10)}",

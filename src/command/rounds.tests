@@ -19,6 +19,27 @@ test "a historian whose writes just fill a pause moves, however long it has run"
 
 // Whole reports of guests that move.
 
+test "with no options, a database moves in four rounds" {
+  expect_report("", exit_code: 0, """
+    Guest: 65,536 pages of 4 KiB, a control tick every 10ms
+    Background job: database, 15,000 writes a second
+    Link: 1,000 Mbit/s, 0.1ms each way
+
+    round  ended at  throttle  pages sent  pages left  working set  pause forecast  next
+        1    2.200s        0%      65,560       5,498          150         5.226ms  copy again
+        2    2.400s        0%       5,960       1,288          150         5.226ms  copy again
+        3    2.450s        0%       1,490         447          149         5.193ms  copy again
+        4    2.470s        0%         591         150          151         5.259ms  pause
+
+    Moved at 2.47s, in a pause of 5.226ms for the last 150 pages.
+    At handover the spare's memory and registers equaled the original's.
+    The furnace got 447 commands: 347 from the original, then 100 from the spare.
+    They match a run with no migration. The glass is at 1448.6 C.
+    The background job made 66,971 of its usual 67,050 writes.
+
+    """)
+}
+
 test "a guest is throttled, and one more round shortens its pause" {
   expect_report(
     "--memory 1M --tick 1ms --before 5ms --after 5ms --workload camera",
@@ -42,6 +63,50 @@ test "a guest is throttled, and one more round shortens its pause" {
 
       """,
   )
+}
+
+test "a long latency gets a database throttled" {
+  expect_report("--latency 4ms --seed 7", exit_code: 0, """
+    Guest: 65,536 pages of 4 KiB, a control tick every 10ms
+    Background job: database, 15,000 writes a second
+    Link: 1,000 Mbit/s, 4ms each way
+
+    round  ended at  throttle  pages sent  pages left  working set  pause forecast  next
+        1   10.930s        0%      65,580      10,633          150        13.026ms  copy again
+        2   13.020s        0%      12,540       4,873          150        13.026ms  copy again
+        3   14.040s        0%       6,120       3,758          150        13.026ms  copy again
+        4   14.900s        0%       5,160       3,448          151        13.059ms  not shrinking: throttle
+        5   15.530s       82%       3,780         726           29         9.053ms  copy again
+        6   15.690s       82%         960         166           29         9.053ms  copy again
+        7   15.730s       82%         240          31           29         9.053ms  pause
+
+    Moved at 15.73s, in a pause of 9.119ms for the last 31 pages.
+    At handover the spare's memory and registers equaled the original's.
+    The furnace got 1,773 commands: 1,673 from the original, then 100 from the spare.
+    They match a run with no migration. The glass is at 1450.5 C.
+    The background job made 255,604 of its usual 265,950 writes.
+
+    """)
+}
+
+test "a flood moves if it may be stopped altogether" {
+  expect_report("--workload flood --memory 8M --max-throttle 100", exit_code: 0, """
+    Guest: 2,048 pages of 4 KiB, a control tick every 10ms
+    Background job: flood, 5,000,000 writes a second
+    Link: 1,000 Mbit/s, 0.1ms each way
+
+    round  ended at  throttle  pages sent  pages left  working set  pause forecast  next
+        1    0.070s        0%       2,086       2,046        2,046        67.475ms  not shrinking: throttle
+        2    0.140s       93%       2,086       1,980        1,688        55.721ms  not shrinking: throttle
+        3    0.210s      100%       1,980           2            2         0.367ms  pause
+
+    Moved at 210ms, in a pause of 0.367ms for the last 2 pages.
+    At handover the spare's memory and registers equaled the original's.
+    The furnace got 221 commands: 121 from the original, then 100 from the spare.
+    They match a run with no migration. The glass is at 1448.1 C.
+    The background job made 10,372,665 of its usual 11,050,000 writes.
+
+    """)
 }
 
 test "a historian whose writes just fill a pause moves, though it isn't sure to fit" {

@@ -101,6 +101,32 @@ test "a pause that's called off is followed by more rounds and another pause" {
     """)
 }
 
+test "the state page is still left out after a pause that's called off" {
+  expect_report(
+    "--workload camera --memory 512K --bandwidth 82 --rate 2200 --max-throttle 0 --outage 81ms+1ms --wait-for-link 1s",
+    exit_code: 0,
+    """
+      Guest: 128 pages of 4 KiB, a control tick every 10ms
+      Background job: camera, 2,200 writes a second
+      Link: 82 Mbit/s, 0.1ms each way
+
+      round  ended at  throttle  pages sent  pages left  working set  pause forecast  next
+          1    0.060s        0%         144          26           24         9.916ms  copy again
+          2    0.070s        0%          24          26           24         9.916ms  not shrinking: try again
+          3    0.080s        0%          24          24           24         9.916ms  pause
+          4    0.100s        0%          23          24           24         9.916ms  pause
+
+      The link was silent from 80ms to 90ms, and a pause was called off.
+      Moved at 100ms, in a pause of 9.916ms for the last 24 pages.
+      At handover the spare's memory and registers equaled the original's.
+      The furnace got 210 commands: 110 from the original, then 100 from the spare.
+      They match a run with no migration. The glass is at 1448.0 C.
+      The background job made 4,576 of its usual 4,620 writes.
+
+      """,
+  )
+}
+
 test "a throttled job gets its speed back during a long silence" {
   expect_report("--workload camera --outage 3.5s+3s --wait-for-link 10s", exit_code: 0, """
     Guest: 65,536 pages of 4 KiB, a control tick every 10ms
@@ -137,6 +163,27 @@ test "with no wait, a blip ends the migration" {
     The furnace got 300 commands: 300 from the original, then 0 from the spare.
     They match a run with no migration. The glass is at 1448.2 C.
     The background job made 45,000 of its usual 45,000 writes.
+
+    """)
+}
+
+test "with no wait, a cut during the pause ends the migration" {
+  expect_report("--cut-link-at 2.472s", exit_code: 1, """
+    Guest: 65,536 pages of 4 KiB, a control tick every 10ms
+    Background job: database, 15,000 writes a second
+    Link: 1,000 Mbit/s, 0.1ms each way
+
+    round  ended at  throttle  pages sent  pages left  working set  pause forecast  next
+        1    2.200s        0%      65,560       5,498          150         5.226ms  copy again
+        2    2.400s        0%       5,960       1,288          150         5.226ms  copy again
+        3    2.450s        0%       1,490         447          149         5.193ms  copy again
+        4    2.470s        0%         591         150          151         5.259ms  pause
+
+    Not moved: the link failed in the pause at 2.47s, which was called off after 5.226ms.
+    The original carries on at full speed.
+    The furnace got 447 commands: 447 from the original, then 0 from the spare.
+    They match a run with no migration. The glass is at 1448.6 C.
+    The background job made 66,971 of its usual 67,050 writes.
 
     """)
 }
