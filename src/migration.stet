@@ -165,7 +165,7 @@ pub fn migrate(
     invariant if is_sure_to_fit {
       policy.throttle < max_throttle
         or silences.size > silences_before
-        or transfer.sweep.dirty.count() <= max(policy.smallest_left, capacity)
+        or transfer.sweep.dirty.count() <= max(policy.best_left, capacity)
     } else {
       not policy.may_shorten and every round in rounds[old rounds.size..] {
         had_no_chance(round, link, plant.tick, max_pause)
@@ -221,7 +221,7 @@ pub fn migrate(
         silences.push(Silence { began_at: pause.began_at, ended_at, called_off: pause })
       }
       :give_up => return :guest_too_busy(round)
-      :shorten | :copy_again | :throttle | :retry | :catch_up => {}
+      :shorten | :copy_again | :throttle | :retry | :excuse => {}
     }
   }
 }
@@ -271,7 +271,7 @@ spec fn had_no_chance(round: Round, link: Link, tick: Duration, max_pause: MaxPa
     or any_touches(link.outages.in_order, round.ended_at, round.ended_at + tick)
 }
 
-spec fn count_excused(rounds: [Round]) -> Int { rounds.count(round => round.decision == :catch_up) }
+spec fn count_excused(rounds: [Round]) -> Int { rounds.count(round => round.decision == :excuse) }
 
 // Whether each excused round after the third is at the highest throttle, with a forecast that fits.
 spec fn excuses_few(
@@ -284,7 +284,7 @@ spec fn excuses_few(
   last = rounds.last() else return true
   earlier = rounds[..rounds.size - 1]
   excuses_few(earlier, link, tick, max_throttle, max_pause)
-    and if last.decision == :catch_up and count_excused(earlier) >= 3 {
+    and if last.decision == :excuse and count_excused(earlier) >= 3 {
       last.throttle == max_throttle and fits_in_pause(link, tick, max_pause, last.working_set)
     }
 }

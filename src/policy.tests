@@ -18,7 +18,7 @@ fn decisions(
   made
 }
 
-test "rounds that shrink are left alone until the rest fits" {
+test "rounds that make progress are left alone until the rest fits" {
   expect decisions([5000, 101, 100], 90, 99) == [(:copy_again, 0), (:copy_again, 0), (:pause, 0)]
 }
 
@@ -26,7 +26,7 @@ test "a pause is put off only once, to shorten it" {
   expect decisions([100, 100], 20, 99) == [(:shorten, 0), (:pause, 0)]
 }
 
-test "a round has to shrink by more than an eighth" {
+test "below the highest throttle, progress is a gain of more than an eighth" {
   expect decisions([8749], 200, 99) == [(:copy_again, 0)]
   expect decisions([8750], 200, 99) == [(:throttle, 75)]
 }
@@ -79,13 +79,13 @@ test "the state page is left out after a stall whose forecast fits, until there'
 
 test "an interrupted round isn't throttled, and the next is judged against it" {
   expect decisions([1000, 9000, 7000], 200, 99, interrupted: [1])
-    == [(:copy_again, 0), (:catch_up, 0), (:copy_again, 0)]
+    == [(:copy_again, 0), (:excuse, 0), (:copy_again, 0)]
 }
 
 test "an interrupted round doesn't give up, and starts the count of retries afresh" {
   made = decisions([500, 500, 500, 600, 600, 600, 600], 200, 0, interrupted: [3])
   expect made.map(step => step.0)
-    == [:copy_again, :retry, :retry, :catch_up, :retry, :retry, :give_up]
+    == [:copy_again, :retry, :retry, :excuse, :retry, :retry, :give_up]
 }
 
 test "an interrupted round that leaves few enough pages is like any other" {
@@ -96,14 +96,14 @@ test "an interrupted round that leaves few enough pages is like any other" {
 test "after three excused rounds, in a row or not, an interrupted one can be throttled" {
   made = decisions([9000, 7000, 7000, 7000, 5000, 5000], each(100, 101), 99, [0, 2, 3, 4, 5])
   expect made.map(step => step.0)
-    == [:catch_up, :copy_again, :catch_up, :catch_up, :copy_again, :throttle]
+    == [:excuse, :copy_again, :excuse, :excuse, :copy_again, :throttle]
 }
 
 test "at the highest throttle, a later interrupted round is excused only if its forecast fits" {
   (lefts, all): (List<Size>, List<Size>) = (List.filled(6, 500), [0, 1, 2, 3, 4, 5])
-  expect decisions(lefts, 100, 0, interrupted: all).all(step => step.0 == :catch_up)
+  expect decisions(lefts, 100, 0, interrupted: all).all(step => step.0 == :excuse)
   expect decisions(lefts, 101, 0, interrupted: all).map(step => step.0)
-    == [:catch_up, :catch_up, :catch_up, :retry, :retry, :give_up]
+    == [:excuse, :excuse, :excuse, :retry, :retry, :give_up]
 }
 
 // Seventy gains of 1% halve a number, and each may take three rounds.

@@ -40,6 +40,7 @@ pub fn rounds_table(rounds: [Round]) -> Text {
   unicode.format_table(rows, [unicode.Align.right; 7])
 }
 
+// To the operator, a round with no progress is "not shrinking".
 table next_step(decision: Decision) -> Str {
   :pause      => "pause"
   :shorten    => "copy again, to shorten the pause"
@@ -47,7 +48,7 @@ table next_step(decision: Decision) -> Str {
   :throttle   => "not shrinking: throttle"
   :retry      => "not shrinking: try again"
   :give_up    => "not shrinking: give up"
-  :catch_up   => "interrupted: copy again"
+  :excuse     => "interrupted: copy again"
 }
 
 pub fn conclusion(summary: Summary, scenario: Scenario) -> Text {
