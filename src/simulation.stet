@@ -32,8 +32,7 @@ pub data Summary {
 }
 
 pub fn Scenario.run(self) -> Summary {
-  var rounds = List<Round>(), silences = List<Silence>()
-  migrated = @run_with_migration(edit rounds, edit silences)
+  migrated = @run_with_migration()
 
   // Only the control loop's memory can affect a command, so this run's writes aren't replayed.
   var unmoved = @boot()
@@ -42,8 +41,8 @@ pub fn Scenario.run(self) -> Summary {
   check(changed_at is none, "the migration changed a command to the furnace")
 
   Summary {
-    rounds,
-    silences,
+    rounds: migrated.rounds,
+    silences: migrated.silences,
     outcome: migrated.outcome,
     ticks_on_original: migrated.received.count(entry => entry.from == :original),
     ticks_on_spare: migrated.received.count(entry => entry.from == :spare),
@@ -58,19 +57,13 @@ fn Scenario.boot(self) -> Plant {
   Plant.new(Guest.boot(job, @rate, @tick), Furnace.new(@seed), @tick)
 }
 
-data Migrated { outcome: Outcome, received: List<Received>, glass_celsius: F64, writes: Size }
+// The plant is as it was when the migration ended.
+pub data Migration { plant: Plant, rounds: List<Round>, silences: List<Silence>, outcome: Outcome }
 
-fn Scenario.run_with_migration(
-  self,
-  edit rounds: List<Round>,
-  edit silences: List<Silence>,
-) -> Migrated {
-  claim follows_loop(result.received, @boot().start, @tick)
-
-  // The replay takes time for every write since boot, so only a handover is worth it.
-  claim before Plant.replay_and_compare(compared) { compared.selector == :spare }
-
-  var plant = @boot()
+// Boots the plant, and runs it only to the end of the migration. Nothing is replayed, so it's quick
+// at any size.
+pub fn Scenario.migrate(self) -> Migration {
+  var plant = @boot(), rounds = List<Round>(), silences = List<Silence>()
   plant.run_for(@before)
   outcome = migrate(
     edit plant,
@@ -82,15 +75,38 @@ fn Scenario.run_with_migration(
     edit silences,
   )
 
-  if outcome is :handed_over(_) {
+  Migration { plant, rounds, silences, outcome }
+}
+
+// What's kept of a run once its plant, with a journal that may be large, has been dropped.
+data FinishedRun {
+  rounds: List<Round>,
+  silences: List<Silence>,
+  outcome: Outcome,
+  received: List<Received>,
+  glass_celsius: F64,
+  writes: Size,
+}
+
+fn Scenario.run_with_migration(self) -> FinishedRun {
+  claim follows_loop(result.received, @boot().start, @tick)
+
+  // The replay takes time for every write since boot, so only a handover is worth it.
+  claim before Plant.replay_and_compare(compared) { compared.selector == :spare }
+
+  var migration = @migrate()
+  edit plant = migration.plant
+  if migration.outcome is :handed_over(_) {
     // This is where the job's pages are written and copied.
     check(plant.replay_and_compare(), "the spare differs from the original at handover")
   }
 
   plant.run_for(@after)
   driver = if plant.selector == :original { plant.original } else { plant.spare }
-  Migrated {
-    outcome,
+  FinishedRun {
+    rounds: migration.rounds,
+    silences: migration.silences,
+    outcome: migration.outcome,
     received: plant.received,
     glass_celsius: plant.furnace.glass_celsius,
     writes: driver.registers.writes_done,

@@ -95,17 +95,7 @@ fn expect_plain_run(scenario: Scenario) {
   expected = plain.run(scenario)
   expect scenario.run() == expected.summary
 
-  var plant = scenario.boot(), rounds = List<Round>(), silences = List<Silence>()
-  plant.run_for(scenario.before)
-  _ = migrate(
-    edit plant,
-    scenario.link,
-    scenario.max_throttle,
-    scenario.max_pause,
-    scenario.wait_for_link,
-    edit rounds,
-    edit silences,
-  )
+  plant = scenario.migrate().plant
   (job, writes) = (plant.original.registers.job, plant.original.registers.writes_done)
   pairs = replay.run(job, writes, plant.journal, writes, keeps_pages: true).pages.flatten()
   expect plant.original.memory.pages + pairs.map(pair => pair.original) == expected.original

@@ -1,14 +1,10 @@
 // Compares whole runs with the plain version's on guests of the usual size, word for word. It runs
 // on all cores, and needs about 1 GiB. To try the optimized vector code too, run what
 // `stet build test/real_size.stet` makes.
-import /src/furnace { Furnace }
-import /src/guest { Guest }
-import /src/job { Job, Workload }
+import /src/job { Workload }
 import /src/link { Link }
-import /src/migration { Round, Silence, migrate }
 import /src/outages { Outage, Outages }
 import ./plain
-import /src/plant { Plant }
 import /src/replay
 import /src/simulation { Scenario }
 
@@ -31,23 +27,8 @@ fn compare(scenario: Scenario) -> Text? {
   expected = plain.run(scenario)
   if scenario.run() != expected.summary { return "the summary" }
 
-  job = Job { workload: scenario.workload, seed: scenario.seed, page_count: scenario.pages }
-  guest = Guest.boot(job, scenario.rate, scenario.tick)
-  var plant = Plant.new(guest, Furnace.new(scenario.seed), scenario.tick)
-  var rounds = List<Round>()
-  var silences = List<Silence>()
-  plant.run_for(scenario.before)
-  _ = migrate(
-    edit plant,
-    scenario.link,
-    scenario.max_throttle,
-    scenario.max_pause,
-    scenario.wait_for_link,
-    edit rounds,
-    edit silences,
-  )
-
-  writes = plant.original.registers.writes_done
+  plant = scenario.migrate().plant
+  (job, writes) = (plant.original.registers.job, plant.original.registers.writes_done)
   for stage_writes in [writes, writes / 3 + 1] {
     var page = plant.original.memory.pages.size
     if plant.original.memory.pages != expected.original[..page] { return "a control page" }
