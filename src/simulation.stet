@@ -52,7 +52,7 @@ pub fn Scenario.run(self) -> Summary {
   }
 }
 
-fn Scenario.boot(self) -> Plant {
+pub fn Scenario.boot(self) -> Plant {
   job = Job { workload: @workload, seed: @seed, page_count: @pages }
   Plant.new(Guest.boot(job, @rate, @tick), Furnace.new(@seed), @tick)
 }
