@@ -54,6 +54,8 @@ fn Scenario.migrate_and_check(self) -> Migration {
   result
 }
 
+// Rounds and throttling.
+
 test "an idle guest's migration, worked by hand" {
   // Five batches cover the 100 pages. The last has room for the control loop's two as well.
   result = Scenario { ..small, pages: 100, workload: :idle }.migrate_and_check()
@@ -98,6 +100,8 @@ test "a guest that can't be throttled enough stays, and gets its full speed back
   expect result.plant.original.registers.writes_done == before + 40
 }
 
+// How long a pause may be.
+
 test "a pause has to end before the next tick, and not on it" {
   // The control loop's two pages take 1,000us in all here, and then 999us.
   idle = Scenario { ..small, workload: :idle }
@@ -130,30 +134,7 @@ test "a limit of a tick or more changes nothing" {
   expect limited.outcome == usual.outcome and limited.rounds == usual.rounds
 }
 
-test "wherever the link is cut before the last acknowledgment, the original carries on" {
-  set_time_limit(120s)
-  scenario = Scenario { ..small, pages: 40 }
-  :handed_over(pause) = scenario.migrate_and_check().outcome else panic("this guest can be moved")
-  last_acknowledgment = pause.began_at + pause.length - switch_time
-
-  var whole_copies_left_idle = 0
-  for micros in reverse 0..=last_acknowledgment.micros() + 1 {
-    cut_at = micros * 1us
-    if cut_at < pause.began_at and micros % 50 != 0 { continue }
-    result = Scenario { ..scenario, link: Link { ..small_link, cut_at } }.migrate_and_check()
-    if cut_at > last_acknowledgment {
-      expect result.outcome == :handed_over(pause)
-    } else if cut_at >= pause.began_at {
-      expect result.outcome == :link_failed_in_pause(pause, pause.began_at)
-      if result.plant.spare.registers.job.workload == :database { whole_copies_left_idle += 1 }
-    } else {
-      expect result.outcome is :link_failed_in_round(_, _, _) | :link_failed_in_pause(_, _)
-    }
-  }
-
-  // That's each microsecond in which the acknowledgment was on its way.
-  expect whole_copies_left_idle == 60
-}
+// Which guests move.
 
 type FewPages = Int where min_pages <= it <= 300
 type SmallRate = Int where 0 <= it <= 100_000
@@ -205,7 +186,10 @@ test "a guest whose writes just fill a pause moves, at any tick and size" (
   expect any_scenario_that_just_fits(workload, seed).migrate().outcome is :handed_over(_)
 }
 
-test "such a guest moves through any outages that it can wait out" (workload: Workload, seed: u64) {
+test "a guest whose writes just fill a pause moves through any outages that it can wait out" (
+  workload: Workload,
+  seed: u64,
+) {
   set_time_limit(120s)
   scenario = any_scenario_that_just_fits(workload, seed)
   link = Link { ..scenario.link, outages: any_outages(scenario.tick) }
@@ -296,6 +280,33 @@ test "a pause that may not come again isn't put off to shorten it" {
   expect result.outcome is :handed_over(pause) and pause.pages == 6
 }
 
+// A link that is cut.
+
+test "wherever the link is cut before the last acknowledgment, the original carries on" {
+  set_time_limit(120s)
+  scenario = Scenario { ..small, pages: 40 }
+  :handed_over(pause) = scenario.migrate_and_check().outcome else panic("this guest can be moved")
+  last_acknowledgment = pause.began_at + pause.length - switch_time
+
+  var whole_copies_left_idle = 0
+  for micros in reverse 0..=last_acknowledgment.micros() + 1 {
+    cut_at = micros * 1us
+    if cut_at < pause.began_at and micros % 50 != 0 { continue }
+    result = Scenario { ..scenario, link: Link { ..small_link, cut_at } }.migrate_and_check()
+    if cut_at > last_acknowledgment {
+      expect result.outcome == :handed_over(pause)
+    } else if cut_at >= pause.began_at {
+      expect result.outcome == :link_failed_in_pause(pause, pause.began_at)
+      if result.plant.spare.registers.job.workload == :database { whole_copies_left_idle += 1 }
+    } else {
+      expect result.outcome is :link_failed_in_round(_, _, _) | :link_failed_in_pause(_, _)
+    }
+  }
+
+  // That's each microsecond in which the acknowledgment was on its way.
+  expect whole_copies_left_idle == 60
+}
+
 test "the rules hold for any guest and any cut" (
   pages: FewPages,
   workload: Workload,
@@ -309,6 +320,8 @@ test "the rules hold for any guest and any cut" (
     expect pause.began_at + pause.length - switch_time < Int(cut_micros) * 1us
   }
 }
+
+// A link that comes and goes.
 
 fn Scenario.with_outages(self, spans: [(Duration, Duration)]) -> Scenario {
   outages = Outages.new(spans.map(((start, end)) => Outage { start, end }))
@@ -380,48 +393,23 @@ test "a wait that began with a pause is for that pause, whatever is tried later"
   expect result.silences.is_empty()
 }
 
-test "the rules hold for a guest whose every message may be lost, in any round or pause" (
+test "the rules hold though any message may be lost, with or without a limit on the pause" (
   workload: Workload,
   seed: u64,
   blips: Set<u8>,
 ) {
   set_time_limit(120s)
   spans = blips.map(blip => (Int(blip) * 70us, Int(blip) * 70us + 1us))
-  scenario = Scenario {
-    ..small,
-    pages: 20 + Sim.below(40),
-    workload,
-    seed,
-    wait_for_link: sim.one_of([1ms, 1s]),
+  (pages, wait_for_link) = (20 + Sim.below(40), sim.one_of([1ms, 1s]))
+  scenario = Scenario { ..small, pages, workload, seed, wait_for_link }.with_outages(spans)
+
+  // This leaves room for the three pages that the guest writes in a tick at the highest throttle.
+  limited = Scenario { ..scenario, max_pause: 344us + Sim.below(700) * 1us }
+  for tried in [scenario, limited] {
+    outcome = tried.migrate_and_check().outcome
+    expect outcome is not :guest_too_busy(_) | :nothing_fits(_)
+    if wait_for_link == 1s { expect outcome is :handed_over(_) }
   }
-
-  result = scenario.with_outages(spans).migrate_and_check()
-  expect result.outcome is not :guest_too_busy(_)
-  if scenario.wait_for_link == 1s { expect result.outcome is :handed_over(_) }
-}
-
-test "no pause is longer than the operator accepts, even one that's called off" (
-  workload: Workload,
-  seed: u64,
-  blips: Set<u8>,
-) {
-  set_time_limit(120s)
-  spans = blips.map(blip => (Int(blip) * 70us, Int(blip) * 70us + 1us))
-
-  // These leave room for the three pages that the guest writes in a tick at the highest throttle.
-  max_pause = 344us + Sim.below(700) * 1us
-  scenario = Scenario {
-    ..small,
-    pages: 20 + Sim.below(40),
-    workload,
-    seed,
-    max_pause,
-    wait_for_link: sim.one_of([1ms, 1s]),
-  }
-
-  result = scenario.with_outages(spans).migrate_and_check()
-  expect result.outcome is not :guest_too_busy(_) | :nothing_fits(_)
-  if scenario.wait_for_link == 1s { expect result.outcome is :handed_over(_) }
 }
 
 test "a guest that outruns the link is paused or refused while regular blips still go on" (
