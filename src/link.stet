@@ -9,6 +9,9 @@ const bits_per_page = (page_bytes + 8) * 8  // A page travels with its number.
 pub type Megabits = Int where 1 <= it <= 1_000_000
 pub type Latency = Duration where 0s <= it <= 1s, "has to be from 0s to 1s"
 
+// How long the original keeps trying, each time that the link goes silent.
+pub type Wait = Duration where 0s <= it <= 1h, "has to be from 0s to 1h"
+
 pub data Link {
   megabits: Megabits,        // Per second, which is also bits per microsecond.
   latency: Latency,          // In each direction.

@@ -4,10 +4,10 @@ import settings
 import ./furnace { Tick }
 import ./guest { Throttle }
 import ./job { PageCount, Rate, Workload, max_pages, min_pages }
-import ./link { Latency, Link, Megabits }
+import ./link { Latency, Link, Megabits, Wait }
 import ./memory { page_bytes }
-import ./migration { MaxPause, Wait }
 import ./outages { Outage, Outages }
+import ./pause { MaxPause }
 import ./report
 import ./simulation { Scenario }
 

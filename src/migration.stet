@@ -10,45 +10,16 @@ import ./control
 import ./dirty_log { DirtyLog }
 import ./furnace { Tick }
 import ./guest { Throttle }
-import ./link { Link }
+import ./link { Link, Wait }
 import ./outages { any_touches }
+import ./outcome { Outcome, Round, Silence }
 import ./page_set { Group, PageSet, group_pages, pages_in_all }
+import ./pause { MaxPause, Pause, pause_capacity, pause_length, switch_time }
 import ./plant { Plant, current_pages_make_an_exact_copy }
-import ./policy { Decision, Policy }
+import ./policy { Policy }
 import ./sweep { Batch, Sweep }
 
-const switch_time = 100us     // To suspend the guest, throw the selector and resume.
 const throttled_silence = 1s  // After this much of a silence, the job runs at full speed.
-
-pub type Wait = Duration where 0s <= it <= 1h, "has to be from 0s to 1h"
-pub type MaxPause = Duration where 1us <= it <= 1s, "has to be from 1us to 1s"
-
-pub data Round {
-  number: Int,
-  throttle: Throttle,
-  ended_at: Duration,
-  sent: Size,
-  left: Size,
-  working_set: Size,   // How many different pages the guest wrote in a tick, on average.
-  forecast: Duration,  // The pause if only the working set were left.
-  decision: Decision,
-}
-
-pub data Pause { began_at: Duration, length: Duration, pages: Size }
-
-// From the sending of the first unanswered message to that of the first answered one.
-pub data Silence {
-  began_at: Duration,
-  ended_at: Duration,
-  called_off: Pause? = none,  // If that's what it began with.
-}
-
-pub type Outcome =
-  | handed_over(Pause)
-  | nothing_fits(shortest_pause: Duration)  // Not even the control loop's own pages would fit.
-  | guest_too_busy(Round)
-  | link_failed_in_round(number: Int, sent_at: Duration, last_try: Duration)
-  | link_failed_in_pause(Pause, last_try: Duration)
 
 // Adds each round to `rounds` as it ends, and each silence to `silences`.
 pub fn migrate(
@@ -131,7 +102,7 @@ pub fn migrate(
       }
   }
 
-  capacity = link.pages_within(longest_pause(plant.tick, max_pause) - switch_time)
+  capacity = pause_capacity(link, plant.tick, max_pause)
   if capacity < control.pages_written_per_tick {
     return :nothing_fits(pause_length(link, control.pages_written_per_tick))
   }
@@ -225,18 +196,6 @@ pub fn migrate(
     }
   }
 }
-
-// Whatever the operator accepts, a pause has to end before the next tick.
-fn longest_pause(tick: Tick, max_pause: MaxPause?) -> Duration {
-  tighter_limit(tick, max_pause) else (tick - 1us)
-}
-
-// The operator's limit, if it's what bounds a pause, and none if the tick is.
-pub fn tighter_limit(tick: Tick, max_pause: MaxPause?) -> Duration? {
-  if max_pause is some(limit) and limit < tick { limit } else { none }
-}
-
-fn pause_length(link: Link, pages: Size) -> Duration { switch_time + link.round_trip(pages) }
 
 spec fn time_since(earlier: Plant, plant: Plant) -> Duration {
   plant.tick * (plant.received.size - earlier.received.size)

@@ -1,7 +1,8 @@
 // Words what the command prints.
 import unicode
 import ./memory { page_bytes }
-import ./migration { Outcome, Round, Silence, tighter_limit }
+import ./outcome { Outcome, Round, Silence }
+import ./pause { tighter_limit }
 import ./policy { Decision }
 import ./simulation { Scenario, Summary }
 

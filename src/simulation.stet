@@ -2,8 +2,10 @@
 import ./furnace { Furnace, Tick }
 import ./guest { Guest, Throttle }
 import ./job { Job, PageCount, Rate, Workload }
-import ./link { Link }
-import ./migration { MaxPause, Outcome, Round, Silence, Wait, migrate }
+import ./link { Link, Wait }
+import ./migration { migrate }
+import ./outcome { Outcome, Round, Silence }
+import ./pause { MaxPause }
 import ./plant { Plant, Received, follows_loop }
 
 pub data Scenario {

@@ -6,7 +6,8 @@ import /src/furnace { Furnace, Tick }
 import /src/guest { Throttle }
 import /src/job { Rate, Workload }
 import /src/memory { Memory, Page, words_per_page }
-import /src/migration { Outcome, Pause, Round, Silence }
+import /src/outcome { Outcome, Round, Silence }
+import /src/pause { Pause }
 import /src/policy { Policy }
 import /src/simulation { Scenario, Summary }
 
