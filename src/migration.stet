@@ -11,13 +11,19 @@ import ./dirty_log { DirtyLog }
 import ./furnace { Tick }
 import ./guest { Throttle }
 import ./link { Link, Wait }
-import ./outages { any_touches }
+import ./migration_terms {
+  count_excused, excuses_few, fits_in_pause, had_no_chance, is_down_for, is_real, is_timed_by_link,
+  is_waited_out, time_since,
+}
 import ./outcome { Outcome, Round, Silence }
-import ./page_set { Group, PageSet, group_pages, pages_in_all }
+import ./page_set { Group, group_pages, pages_in_all }
 import ./pause { MaxPause, Pause, pause_capacity, pause_length, switch_time }
 import ./plant { Plant, current_pages_make_an_exact_copy }
 import ./policy { Policy }
 import ./sweep { Batch, Sweep }
+import ./tracking {
+  is_tracked_between_ticks, is_tracked_during_silence, is_tracked_just_after_tick,
+}
 
 const throttled_silence = 1s  // After this much of a silence, the job runs at full speed.
 
@@ -124,7 +130,7 @@ pub fn migrate(
 
   loop {
     // This is why the last message is enough to make the copy exact.
-    invariant is_up_to_date(plant, transfer.sweep.dirty)
+    invariant is_tracked_just_after_tick(plant, transfer.sweep.dirty)
     invariant old silences.size <= silences_before <= silences.size
     invariant every silence in silences[old silences.size..] {
       is_real(silence, link, plant.tick, wait)
@@ -197,117 +203,11 @@ pub fn migrate(
   }
 }
 
-spec fn time_since(earlier: Plant, plant: Plant) -> Duration {
-  plant.tick * (plant.received.size - earlier.received.size)
-}
-
 // Durations are clamped, so this isn't plain algebra.
 proof fn ticks_add_up(tick: Tick, earlier: Size, later: Size) {
   claim tick * (earlier + later) == tick * earlier + tick * later
   claim tick * (earlier + later + 1) == tick * earlier + tick * (later + 1)
   claim tick * (earlier + later + 1) == tick * (earlier + later) + tick
-}
-
-// The pause has to end before the next tick, and not on it. It may be exactly as long as the limit.
-spec fn fits_in_pause(link: Link, tick: Duration, max_pause: MaxPause?, pages: Int) -> Bool {
-  link.can_carry(pages, tick - switch_time - 1us)
-    and if max_pause is some(limit) { link.can_carry(pages, limit - switch_time) }
-}
-
-// Whether the link is down at some moment from the last message until its acknowledgment is due.
-spec fn is_down_for(pause: Pause, link: Link) -> Bool {
-  link.is_down_in(pause.began_at, pause.began_at + (pause.length - switch_time))
-}
-
-spec fn is_timed_by_link(pause: Pause, link: Link) -> Bool {
-  time = pause.length - switch_time
-  link.can_carry(pause.pages, time) and not link.can_carry(pause.pages, time - 1us)
-}
-
-// Whether it left too many pages for a pause, or an outage got in the way of one.
-spec fn had_no_chance(round: Round, link: Link, tick: Duration, max_pause: MaxPause?) -> Bool {
-  not fits_in_pause(link, tick, max_pause, round.left)
-    or any_touches(link.outages.in_order, round.ended_at, round.ended_at + tick)
-}
-
-spec fn count_excused(rounds: [Round]) -> Int { rounds.count(round => round.decision == :excuse) }
-
-// Whether each excused round after the third is at the highest throttle, with a forecast that fits.
-spec fn excuses_few(
-  rounds: [Round],
-  link: Link,
-  tick: Duration,
-  max_throttle: Throttle,
-  max_pause: MaxPause?,
-) -> Bool {
-  last = rounds.last() else return true
-  earlier = rounds[..rounds.size - 1]
-  excuses_few(earlier, link, tick, max_throttle, max_pause)
-    and if last.decision == :excuse and count_excused(earlier) >= 3 {
-      last.throttle == max_throttle and fits_in_pause(link, tick, max_pause, last.working_set)
-    }
-}
-
-// Whether the link was down in the tick of every try that the wait allows.
-spec fn is_waited_out(
-  link: Link,
-  tick: Tick,
-  wait: Wait,
-  first_try: Duration,
-  last_try: Duration,
-) -> Bool {
-  last_try == first_try + tick * (wait / tick) and every tries in 0..=wait / tick {
-    link.is_down_in(first_try + tick * tries, first_try + tick * tries + tick)
-  }
-}
-
-// Whether it began with an outage, and ended within the wait and with the link up.
-spec fn is_real(silence: Silence, link: Link, tick: Tick, wait: Wait) -> Bool {
-  (began_at, ended_at) = (silence.began_at, silence.ended_at)
-  any_touches(link.outages.in_order, began_at, began_at + tick)
-    and began_at + tick <= ended_at <= began_at + wait
-    and not link.is_down_in(ended_at, ended_at)
-    and if silence.called_off is some(pause) {
-      pause.began_at == began_at
-        and pause.length < tick
-        and is_timed_by_link(pause, link)
-        and is_down_for(pause, link)
-    }
-}
-
-// The original drives, and the spare has every page but these.
-spec fn is_tracked(plant: Plant, dirty: PageSet) -> Bool {
-  plant.selector == :original and plant.original.has_logged_nothing() and lacks_only(plant, dirty)
-}
-
-// The same, but for the writes that are still to be collected from the original's log.
-spec fn is_tracked_or_logged(plant: Plant, dirty: PageSet) -> Bool {
-  guest = plant.original
-  plant.selector == :original and every page in 0..plant.page_count() {
-    page == control.state_page
-      or dirty.has(page)
-      or if page < control.page_count {
-        plant.is_current(page) or guest.memory.written.has(page)
-      } else {
-        plant.journal.last_copy(page) is some(copied)
-          and guest.registers.job.leaves_alone(page, copied, guest.writes_collected)
-      }
-  }
-}
-
-// What's true just after each tick, unless the link is down.
-spec fn is_up_to_date(plant: Plant, dirty: PageSet) -> Bool {
-  is_tracked(plant, dirty)
-    and plant.paused_for == 0s
-    and plant.copied.is_empty()
-    and dirty.has(control.state_page)
-}
-
-// The state page is left out, since it's written at every tick.
-spec fn lacks_only(plant: Plant, dirty: PageSet) -> Bool {
-  every page in 0..plant.page_count() {
-    page == control.state_page or dirty.has(page) or plant.is_current(page)
-  }
 }
 
 spec fn is_same_guest(plant: Plant, earlier: Plant) -> Bool {
@@ -349,11 +249,11 @@ fn Transfer.copy_round(
   skips_state_page: Bool,
   edit silences: List<Silence>,
 ) -> RoundEnd {
-  proved require is_up_to_date(plant, @sweep.dirty)
+  proved require is_tracked_just_after_tick(plant, @sweep.dirty)
   proved require @link.round_trip(1) <= plant.tick and @ticks_before <= plant.received.size
   claim terminates
   claim plant.selector == :original
-  claim if result is :copied(_, _) { is_up_to_date(plant, @sweep.dirty) }
+  claim if result is :copied(_, _) { is_tracked_just_after_tick(plant, @sweep.dirty) }
   claim is_same_guest(plant, old plant) and @is_same_as(old self)
   claim plant.received.size >= old plant.received.size
   claim if result is :silent_since(sent_at) {
@@ -388,7 +288,7 @@ fn Transfer.copy_round(
   var sent = 0, written = 0, ticks = 0
   loop {
     // The spare has every page that isn't dirty.
-    invariant is_up_to_date(plant, @sweep.dirty)
+    invariant is_tracked_just_after_tick(plant, @sweep.dirty)
 
     invariant @outages_left(plant) + Int(silences.size > old silences.size)
       <= (old self).outages_left(old plant)
@@ -438,7 +338,7 @@ fn Transfer.wait_for_answer(
   skips_state_page: Bool,
 ) -> Duration? {
   spec began_at = (old self).now(old plant)
-  proved require is_tracked(plant, @sweep.dirty) and @link.round_trip(1) <= plant.tick
+  proved require is_tracked_between_ticks(plant, @sweep.dirty) and @link.round_trip(1) <= plant.tick
   proved require @link.can_carry(pages_in_all(plant.copied), plant.tick)
   proved require @ticks_before <= plant.received.size
   proved require @link.is_down_in(@now(plant), @now(plant) + plant.tick)
@@ -453,7 +353,7 @@ fn Transfer.wait_for_answer(
   }
 
   claim if result is some(ended_at) {
-    is_up_to_date(plant, @sweep.dirty)
+    is_tracked_just_after_tick(plant, @sweep.dirty)
       and ended_at == @now(plant)
       and @is_batch_answered(plant, skips_state_page)
       and is_real(Silence { began_at, ended_at }, @link, plant.tick, @wait)
@@ -486,7 +386,7 @@ fn Transfer.wait_for_answer(
     invariant if ticks == 0 {
       identical(plant, old plant) and identical(self, old self)
     } else {
-      is_tracked_or_logged(plant, @sweep.dirty)
+      is_tracked_during_silence(plant, @sweep.dirty)
     }
 
     invariant @now(plant) == began_at + plant.tick * ticks
@@ -507,7 +407,7 @@ fn Transfer.wait_for_answer(
 }
 
 fn Transfer.send_batch(edit self, edit plant: Plant, limit: Size, skips_state_page: Bool) -> Batch {
-  proved require is_up_to_date(plant, @sweep.dirty)
+  proved require is_tracked_just_after_tick(plant, @sweep.dirty)
   proved require limit > 0 and limit == @link.pages_within(plant.tick)
   proved require @is_batch_answered(plant, skips_state_page)
   claim terminates
@@ -517,7 +417,8 @@ fn Transfer.send_batch(edit self, edit plant: Plant, limit: Size, skips_state_pa
   // Pages only count as sent if the link was up until they were acknowledged.
   claim not @link.is_down_in(@now(plant), @now(plant) + @link.round_trip(result.size))
 
-  claim lacks_only(plant, @sweep.dirty) and pages_in_all(plant.copied) == result.size <= limit
+  claim is_tracked_between_ticks(plant, @sweep.dirty)
+  claim pages_in_all(plant.copied) == result.size <= limit
   claim @sweep.dirty.count() == max((old @sweep.dirty).count() - Int(skips_state_page) - limit, 0)
   claim result.ends_round
     or old @sweep.cursor < @sweep.cursor <= @sweep.dirty.words.size * group_pages
@@ -537,9 +438,9 @@ fn Transfer.send_batch(edit self, edit plant: Plant, limit: Size, skips_state_pa
 // Runs the guest up to just after the next tick, and returns how many pages it wrote.
 fn Transfer.run_tick(edit self, edit plant: Plant, throttle: Throttle) -> Size {
   spec most_pages = (old plant).original.registers.most_pages_per_tick(old plant.tick, throttle)
-  proved require is_tracked(plant, @sweep.dirty)
+  proved require is_tracked_between_ticks(plant, @sweep.dirty)
   claim terminates
-  claim is_up_to_date(plant, @sweep.dirty) and is_same_guest(plant, old plant)
+  claim is_tracked_just_after_tick(plant, @sweep.dirty) and is_same_guest(plant, old plant)
   claim if old plant.paused_for == 0s {
     @sweep.dirty.count() <= (old @sweep.dirty).count() + most_pages and result <= most_pages
   }
@@ -554,14 +455,14 @@ fn Transfer.run_tick(edit self, edit plant: Plant, throttle: Throttle) -> Size {
 // Pauses the guest and sends the rest. The original waits only until the acknowledgment is due, so
 // the pause is as long if the link fails as if it doesn't.
 fn Transfer.try_handover(self, edit plant: Plant, left: Size) -> Pause {
-  proved require is_up_to_date(plant, @sweep.dirty)
+  proved require is_tracked_just_after_tick(plant, @sweep.dirty)
   proved require left == @sweep.dirty.count()
   proved require fits_in_pause(@link, plant.tick, max_pause: none, pages: left)
   claim is_same_guest(plant, old plant) and plant.received.size == (old plant).received.size
   claim if plant.selector == :spare {
     plant.has_exact_copy()
   } else {
-    is_tracked(plant, @sweep.dirty)
+    is_tracked_between_ticks(plant, @sweep.dirty)
   }
 
   // The pause is no longer than its pages need.
