@@ -4,6 +4,7 @@ import ./furnace { Tick }
 import ./helpers { any_outages }
 import ./job { Workload, min_pages }
 import ./outages { Outage, Outages }
+import ./pause { Pause, switch_time }
 import ./simulation { Migration, Scenario }
 
 // With a tick of 1ms, this link carries 21 pages in a tick, and 18 in a pause.
