@@ -108,13 +108,13 @@ pub fn migrate(
     plant.original.registers.most_pages_per_tick(plant.tick, max_throttle) <= capacity
   var policy = Policy.new(page_count, capacity, max_throttle, may_shorten: is_sure_to_fit)
   var transfer = Transfer.new(plant, link, wait)
-  var number = 0, silences_before = silences.size
+  var number = 0, was_called_off = false
   plant.prepare_spare()
 
   loop {
     // This is why the last message is enough to make the copy exact.
     invariant is_tracked_just_after_tick(plant, transfer.sweep.dirty)
-    invariant old silences.size <= silences_before <= silences.size
+    invariant old silences.size <= silences.size
     invariant every silence in silences[old silences.size..] {
       is_real(silence, link, plant.tick, wait)
     }
@@ -124,7 +124,7 @@ pub fn migrate(
     // This is why it only gives up on a guest that never fitted, and wasn't sure to.
     invariant if is_sure_to_fit {
       policy.throttle < max_throttle
-        or silences.size > silences_before
+        or was_called_off
         or transfer.sweep.dirty.count() <= max(policy.best_left, capacity)
     } else {
       not policy.may_shorten and every round in rounds[old rounds.size..] {
@@ -135,50 +135,43 @@ pub fn migrate(
     invariant if is_sure_to_fit { policy.skips_state_page() == policy.is_retrying() }
 
     // An excused round may restore the policy's patience, but the outages come to an end.
-    decreases (
-      transfer.outages_left(plant),
-      Int(silences.size > silences_before),
-      policy.patience(),
-    )
+    decreases (transfer.outages_left(plant), Int(was_called_off), policy.patience())
 
     number += 1
     (throttle, skips_state_page) = (policy.throttle, policy.skips_state_page())
-    (sent, working_set) = match transfer.copy_round(
-      edit plant,
-      throttle,
-      skips_state_page,
-      edit silences,
-    ) {
-      :copied(pages, per_tick) => (pages, per_tick)
+    pass = match transfer.copy_round(edit plant, throttle, skips_state_page, edit silences) {
+      :copied(copied) => copied
       :silent_since(sent_at) => return :link_failed_in_round(number, sent_at, transfer.now(plant))
     }
 
-    left = transfer.sweep.dirty.count()
+    // The silence that called a pause off ends in the next round, and so interrupts that one.
+    is_interrupted = pass.met_silence or was_called_off
+    (left, working_set) = (transfer.sweep.dirty.count(), pass.working_set)
     round = Round {
       number,
       throttle,
       ended_at: transfer.now(plant),
-      sent,
+      sent: pass.sent,
       left,
       working_set,
       forecast: pause_length(link, working_set),
-      decision: policy.decide(left, working_set, is_interrupted: silences.size > silences_before),
+      decision: policy.decide(left, working_set, is_interrupted),
     }
 
     // This is why a guest that's sure to fit is always excused at the highest throttle.
     prove if working_set <= capacity { fits_in_pause(link, plant.tick, max_pause, working_set) }
     prove if is_sure_to_fit and throttle == max_throttle { working_set <= capacity }
     rounds.push(round)
-    silences_before = silences.size
+    was_called_off = false
     match round.decision {
       :pause => {
         pause = transfer.try_handover(edit plant, left)
         if plant.selector == :spare { return :handed_over(pause) }
 
-        // The silence ends in the next round, and so interrupts it.
         ended_at = transfer.wait_for_answer(edit plant, throttle, skips_state_page)
           else return :link_failed_in_pause(pause, transfer.now(plant))
         silences.push(Silence { began_at: pause.began_at, ended_at, called_off: pause })
+        was_called_off = true
       }
       :give_up => return :guest_too_busy(round)
       :shorten | :copy_again | :throttle | :retry | :excuse => {}

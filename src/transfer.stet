@@ -60,10 +60,14 @@ spec fn Transfer.is_same_as(self, earlier: Transfer) -> Bool {
     and @sweep.dirty.words.size == earlier.sweep.dirty.words.size
 }
 
-pub type RoundEnd =
-  | copied(sent: Size, working_set: Size)  // These count only the ticks whose batch was answered.
-  | silent_since(Duration)                 // The wait ran out.
+// One pass over the dirty pages. Its counts are of just the ticks whose batch was answered.
+pub data Pass { sent: Size, working_set: Size, met_silence: Bool }
 
+pub type RoundEnd =
+  | copied(Pass)
+  | silent_since(Duration)  // The wait ran out.
+
+// Adds each silence that ends to `silences`.
 pub fn Transfer.copy_round(
   edit self,
   edit plant: Plant,
@@ -75,7 +79,7 @@ pub fn Transfer.copy_round(
   proved require @link.round_trip(1) <= plant.tick and @ticks_before <= plant.received.size
   claim terminates
   claim plant.selector == :original
-  claim if result is :copied(_, _) { is_tracked_just_after_tick(plant, @sweep.dirty) }
+  claim if result is :copied(_) { is_tracked_just_after_tick(plant, @sweep.dirty) }
   claim is_same_guest(plant, old plant) and @is_same_as(old self)
   claim plant.received.size >= old plant.received.size
   claim if result is :silent_since(sent_at) {
@@ -87,6 +91,9 @@ pub fn Transfer.copy_round(
     is_real(silence, @link, plant.tick, @wait)
   }
 
+  claim if result is :copied(pass) { pass.met_silence == (silences.size > old silences.size) }
+
+  // A silence that ends has used up some of the outages.
   claim @outages_left(plant) + Int(silences.size > old silences.size)
     <= (old self).outages_left(old plant)
 
@@ -97,24 +104,24 @@ pub fn Transfer.copy_round(
 
   // If the link keeps up with the guest, the backlog never grows, and a skipped page shrinks it.
   spec most_pages = (old plant).original.registers.most_pages_per_tick(old plant.tick, throttle)
-  claim if result is :copied(_, _)
-      and silences.size == old silences.size
+  claim if result is :copied(pass)
+      and not pass.met_silence
       and most_pages <= @link.pages_within(plant.tick) {
     @sweep.dirty.count() <= max((old @sweep.dirty).count() - Int(skips_state_page), most_pages)
   }
 
   // So a guest that's sure to fit has a forecast that fits, at the highest throttle.
-  claim if result is :copied(_, working_set) { working_set <= most_pages }
+  claim if result is :copied(pass) { pass.working_set <= most_pages }
 
   batch_limit = @link.pages_within(plant.tick)
-  var sent = 0, written = 0, ticks = 0
+  var sent = 0, written = 0, ticks = 0, met_silence = false
   loop {
     // The spare has every page that isn't dirty.
     invariant is_tracked_just_after_tick(plant, @sweep.dirty)
 
-    invariant @outages_left(plant) + Int(silences.size > old silences.size)
-      <= (old self).outages_left(old plant)
-    invariant if silences.size == old silences.size and most_pages <= batch_limit {
+    invariant met_silence == (silences.size > old silences.size)
+    invariant @outages_left(plant) + Int(met_silence) <= (old self).outages_left(old plant)
+    invariant if not met_silence and most_pages <= batch_limit {
       @sweep.dirty.count() <= max((old @sweep.dirty).count(), most_pages)
     }
 
@@ -126,13 +133,16 @@ pub fn Transfer.copy_round(
       ended_at =
         @wait_for_answer(edit plant, throttle, skips_state_page) else return :silent_since(began_at)
       silences.push(Silence { began_at, ended_at })
+      met_silence = true
     }
 
     batch = @send_batch(edit plant, batch_limit, skips_state_page)
     sent += batch.size
     written += @run_tick(edit plant, throttle)
     ticks += 1
-    if batch.ends_round { return :copied(sent, written.ceil_div(ticks)) }
+    if batch.ends_round {
+      return :copied(Pass { sent, working_set: written.ceil_div(ticks), met_silence })
+    }
   }
 }
 
