@@ -30,6 +30,8 @@ pub fn migrate(
   require plant.selector == :original, plant.paused_for == 0s
   claim terminates
   claim identical(plant.start, old plant.start) and plant.tick == old plant.tick
+
+  // The spare is selected only by a handover, and then its copy is exact.
   claim if result is :handed_over(_) { plant.has_exact_copy() }
   claim (plant.selector == :spare) == (result is :handed_over(_))
 
@@ -80,6 +82,7 @@ pub fn migrate(
       and is_waited_out(link, plant.tick, wait, pause.began_at, last_try)
   }
 
+  // No silence is reported that didn't happen.
   claim every silence in silences[old silences.size..] { is_real(silence, link, plant.tick, wait) }
 
   // However often the link blips, it puts off a throttle or a hopeless guest's refusal by at most
@@ -98,15 +101,31 @@ pub fn migrate(
       }
   }
 
-  capacity = pause_capacity(link, plant.tick, max_pause)
-  if capacity < control.pages_written_per_tick {
+  if pause_capacity(link, plant.tick, max_pause) < control.pages_written_per_tick {
     return :nothing_fits(pause_length(link, control.pages_written_per_tick))
   }
 
-  page_count = plant.page_count()
+  run_rounds(edit plant, link, max_throttle, max_pause, wait, edit rounds, edit silences)
+}
+
+// Copies round after round, until the guest has moved or has to stay. It's inline so that the
+// claims of `migrate` can be proved through it quickly, without being repeated here.
+inline fn run_rounds(
+  edit plant: Plant,
+  link: Link,
+  max_throttle: Throttle,
+  max_pause: MaxPause?,
+  wait: Wait,
+  edit rounds: List<Round>,
+  edit silences: List<Silence>,
+) -> Outcome {
+  proved require plant.selector == :original and plant.paused_for == 0s
+  proved require pause_capacity(link, plant.tick, max_pause) >= control.pages_written_per_tick
+
+  capacity = pause_capacity(link, plant.tick, max_pause)
   is_sure_to_fit =
     plant.original.registers.most_pages_per_tick(plant.tick, max_throttle) <= capacity
-  var policy = Policy.new(page_count, capacity, max_throttle, may_shorten: is_sure_to_fit)
+  var policy = Policy.new(plant.page_count(), capacity, max_throttle, may_shorten: is_sure_to_fit)
   var transfer = Transfer.new(plant, link, wait)
   var number = 0, was_called_off = false
   plant.prepare_spare()
@@ -165,6 +184,8 @@ pub fn migrate(
     was_called_off = false
     match round.decision {
       :pause => {
+        // This is why no pause is longer than the operator accepts.
+        prove fits_in_pause(link, plant.tick, max_pause, left)
         pause = transfer.try_handover(edit plant, left)
         if plant.selector == :spare { return :handed_over(pause) }
 
