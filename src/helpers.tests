@@ -9,7 +9,8 @@ import ./replay
 // All of a guest's memory, once its writes have been made.
 pub fn whole_memory(guest: Guest) -> List<Page> {
   (job, writes) = (guest.registers.job, guest.registers.writes_done)
-  replayed = replay.run(job, writes, Journal.new(job.page_count), writes, keeps_pages: true)
+  replayed =
+    replay.stage_by_stage(job, writes, Journal.new(job.page_count), writes, keeps_pages: true)
   guest.memory.pages + replayed.pages.flatten().map(pair => pair.original)
 }
 

@@ -3,8 +3,15 @@
 //
 // No write or copy involves two pages, so each page is taken through its whole history in turn:
 // it's booted, written, copied, written again and so on, and at last compared with the spare's. The
-// bytes come out as they would in order of time, but they never leave a core's nearest cache, all
-// cores can work at once, and a page needn't be kept once it has been compared.
+// bytes come out as they would in order of time, but a page's writes are made in a core's nearest
+// cache, and all cores can work at once, each on a region of the pages.
+//
+// A scattered job's writes have to be indexed by page first, and there may be too many for one
+// index. They're then cut into stages, and a page has to be kept from one stage to the next. So
+// there are three ways to replay, which give the same answer and differ in what they hold:
+// - In one stage, which is the usual way. A page is dropped once it has been compared.
+// - Stage by stage. It holds one stage's index at a time, but both memories whole.
+// - Region by region. It holds every stage's index, but only one region's pages for each core.
 part proofs/replay
 
 import parallel
@@ -66,27 +73,43 @@ pub fn count_differing_pages(job: Job, writes: Size, journal: Journal) -> Size {
     == every page in control.page_count..job.page_count { is_alike(job, journal, writes, page) }
 
   // Both memories are only held whole once the writes outnumber their words.
-  claim before run(_, _, _, _, keeps_pages) {
+  claim before stage_by_stage(_, _, _, _, keeps_pages) {
     if keeps_pages { writes > job.page_count * words_per_page }
   }
 
-  if job.is_scattered() and writes > max(job.page_count * words_per_page, min_stage_writes) {
-    // Indexing this many writes at once could take more room than keeping both memories whole does.
-    stage_writes =
-      (job.page_count * words_per_page / 8).clamp(min_stage_writes, write_index.max_writes)
-    return run(job, writes, journal, stage_writes, keeps_pages: true).differing
+  match choose_way(job, writes) {
+    :one_stage => stage_by_stage(job, writes, journal, writes, keeps_pages: false).differing
+    :stage_by_stage => {
+      stage_by_stage(job, writes, journal, small_stage_writes(job), keeps_pages: true).differing
+    }
+    :region_by_region => region_by_region(job, writes, journal, write_index.max_writes)
   }
-
-  if job.is_scattered() and writes > write_index.max_writes {
-    return count_by_region(job, writes, journal, write_index.max_writes)
-  }
-
-  run(job, writes, journal, writes, keeps_pages: false).differing
 }
 
-// Indexes every stage first, and then takes a region through them all, so that a core holds only
-// one region's pages at a time.
-fn count_by_region(job: Job, writes: Size, journal: Journal, stage_writes: Size) -> Size {
+type Way = one_stage | stage_by_stage | region_by_region
+
+fn choose_way(job: Job, writes: Size) -> Way {
+  // Where a ring's writes go is worked out with no index, however many they are.
+  if not job.is_scattered() { return :one_stage }
+
+  // Once the writes outnumber memory's words, indexing and sorting them all could take more room
+  // than both memories do.
+  if writes > max(memory_words(job), min_stage_writes) { return :stage_by_stage }
+
+  if writes > write_index.max_writes { :region_by_region } else { :one_stage }
+}
+
+// Each stage goes through all of memory, so a short one wastes time and a long one takes room. With
+// a write for every eight words, its index of two bytes a write is only 1/32 of the guest's size.
+fn small_stage_writes(job: Job) -> Size {
+  (memory_words(job) / 8).clamp(min_stage_writes, write_index.max_writes)
+}
+
+fn memory_words(job: Job) -> Size { job.page_count * words_per_page }
+
+// Indexes every stage first, and then takes each region through them all. Returns how many pages
+// differ.
+fn region_by_region(job: Job, writes: Size, journal: Journal, stage_writes: Size) -> Size {
   require writes > 0, stage_writes > 0
   proved require job.is_scattered() and can_replay(job, writes, journal)
   claim result == count_unlike(job, journal, writes, control.page_count, job.page_count)
@@ -97,14 +120,15 @@ fn count_by_region(job: Job, writes: Size, journal: Journal, stage_writes: Size)
 
   region_pages = 1 << write_index.region_bits_for(job)
   differing = parallel.filled_by(job.page_count.ceil_div(region_pages), region => {
-    run_stages(job, writes, journal, indexes, region)
+    take_region_through_stages(job, writes, journal, indexes, region)
   })
 
   proof regions_add_up(job, journal, writes, region_pages, differing)
   differing.sum()
 }
 
-fn run_stages(
+// Returns how many of the region's pages differ after the last stage.
+fn take_region_through_stages(
   job: Job,
   writes: Size,
   journal: Journal,
@@ -143,8 +167,9 @@ fn stage_of(index: WriteIndex) -> Stage {
 // The pages are listed by region, and only if they were to be kept.
 pub data Replayed { differing: Size, pages: List<List<PagePair>> }
 
-// Goes through all the pages once for each `stage_writes` writes.
-pub fn run(
+// Takes all the pages through `stage_writes` writes, then all through the next that many, and so
+// on. The pages have to be kept if there's more than one stage.
+pub fn stage_by_stage(
   job: Job,
   writes: Size,
   journal: Journal,

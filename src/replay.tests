@@ -28,10 +28,10 @@ fn expect_plain_bytes(job: Job, steps: Size, most_writes: Size) {
   differing = expected.count(pair => pair.original != pair.spare)
   expect count_differing_pages(job, writes, journal) == differing
   for stage_writes in [writes, writes / 3 + 1] {
-    replayed = run(job, writes, journal, stage_writes, keeps_pages: true)
+    replayed = stage_by_stage(job, writes, journal, stage_writes, keeps_pages: true)
     expect replayed.pages.flatten() == expected and replayed.differing == differing
     if job.is_scattered() and writes > 0 {
-      expect count_by_region(job, writes, journal, stage_writes) == differing
+      expect region_by_region(job, writes, journal, stage_writes) == differing
     }
   }
 }
@@ -53,4 +53,15 @@ test "with too many writes for one stage, a copy is exact until the next write" 
   journal.add(Group { number: 0, bits: 0xffff }, writes)
   expect count_differing_pages(job, writes, journal) == 0
   expect count_differing_pages(job, writes + 1, journal) == 1
+}
+
+test "both memories are held only for a scattered job whose writes outnumber their words" {
+  usual = Job { workload: :flood, page_count: 65_536 }
+  huge = Job { ..usual, page_count: 1 << 24 }
+  expect choose_way(usual, 65_536 * 512) == :one_stage
+  expect choose_way(usual, 65_536 * 512 + 1) == :stage_by_stage
+  expect choose_way(huge, 1 << 31) == :one_stage
+  expect choose_way(huge, (1 << 31) + 1) == :region_by_region
+  expect choose_way(huge, (1 << 33) + 1) == :stage_by_stage
+  expect choose_way(Job { ..usual, workload: :camera }, 1 << 40) == :one_stage
 }

@@ -97,7 +97,8 @@ fn expect_plain_run(scenario: Scenario) {
 
   plant = scenario.migrate().plant
   (job, writes) = (plant.original.registers.job, plant.original.registers.writes_done)
-  pairs = replay.run(job, writes, plant.journal, writes, keeps_pages: true).pages.flatten()
+  pairs =
+    replay.stage_by_stage(job, writes, plant.journal, writes, keeps_pages: true).pages.flatten()
   expect plant.original.memory.pages + pairs.map(pair => pair.original) == expected.original
   expect plant.spare.memory.pages + pairs.map(pair => pair.spare) == expected.spare
 }

@@ -34,7 +34,8 @@ fn compare(scenario: Scenario) -> Text? {
     if plant.original.memory.pages != expected.original[..page] { return "a control page" }
     if plant.spare.memory.pages != expected.spare[..page] { return "a control page of the spare" }
 
-    for pairs in replay.run(job, writes, plant.journal, stage_writes, keeps_pages: true).pages {
+    replayed = replay.stage_by_stage(job, writes, plant.journal, stage_writes, keeps_pages: true)
+    for pairs in replayed.pages {
       for pair in pairs {
         if pair.original != expected.original[page] { return "page {page}" }
         if pair.spare != expected.spare[page] { return "page {page} of the spare" }
