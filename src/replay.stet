@@ -60,7 +60,7 @@ spec fn PagePair.is_after(self, job: Job, journal: Journal, writes: Size, page: 
   }
 }
 
-// Whether a job that runs could have left these.
+// Whether a job that runs could have left these. An idle one makes no writes.
 pub spec fn can_replay(job: Job, writes: Size, journal: Journal) -> Bool {
   journal.is_in_order(writes) and (job.workload != :idle or writes == 0)
 }
@@ -89,7 +89,7 @@ pub fn count_differing_pages(job: Job, writes: Size, journal: Journal) -> Size {
 type Way = one_stage | stage_by_stage | region_by_region
 
 fn choose_way(job: Job, writes: Size) -> Way {
-  // Where a ring's writes go is worked out with no index, however many they are.
+  // Only a scattered job's writes need an index.
   if not job.is_scattered() { return :one_stage }
 
   // Once the writes outnumber memory's words, indexing and sorting them all could take more room
@@ -223,8 +223,10 @@ pub fn stage_by_stage(
 // A span of writes, and the copies that were made among them.
 data Stage { span: Span, region_pages: Size, keeps_pages: Bool }
 
+// For a job that goes round a ring, or an idle one, which is replayed as a historian with no
+// writes.
 simd fn Stage.run_ring(self, region: Size, journal: Journal, edit kept: List<PagePair>) -> Size {
-  proved require @span.job.workload is :camera | :historian or @span.to == 0
+  proved require @span.job.workload is :camera | :historian or @span.has_no_writes()
   proved require @can_start(region, journal, kept)
   claim @has_finished(region, journal, kept, result)
 

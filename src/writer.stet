@@ -10,6 +10,9 @@ import ./write_index { RegionWrites, lists_writes }
 // The job's writes `from..to`.
 pub data Span { job: Job, from: Size, to: Size }
 
+// Whether the job has made no write by the end of the span. That's always so of an idle one.
+pub spec fn Span.has_no_writes(self) -> Bool { @to == 0 }
+
 // Each kind of job has its own shortcut, and each is proved to leave what `Job.word_after` says.
 pub trait Writer {
   spec can_write(self, span: Span, page: Size) -> Bool
@@ -86,7 +89,11 @@ inline fn stir_page(edit words: Page, salts: [u64]) {
   for eighth in 0..8 { stir_eighth(edit words, eighth, salts) }
 }
 
-// A page's eight records are written in turn, once in each lap. An idle job has no writes to make.
+// A page's eight records are written in turn, once in each lap.
+//
+// An idle job borrows this writer, since its pages still have to be booted, copied and compared.
+// With no writes, the loop in `write` never runs. A writer of its own made its replay about 12%
+// slower.
 pub type HistorianWriter {
   first_lap: Int,    // The number of the write that began the lap in which the span begins.
   arrival: Int = 0,  // The page's next write is in the lap that reaches it with this write,
@@ -101,13 +108,14 @@ pub inline fn HistorianWriter.new(span: Span) -> HistorianWriter {
 pub HistorianWriter is Writer {
   spec fn can_write(self, span: Span, page: Size) -> Bool {
     lap = span.job.ring_pages() * 8
-    (span.job.workload == :historian or span.to == 0) and @first_lap == span.from / lap * lap
+    (span.job.workload == :historian or span.has_no_writes())
+      and @first_lap == span.from / lap * lap
   }
 
   spec fn is_at(self, span: Span, page: Size, done: Size) -> Bool {
     lap = span.job.ring_pages() * 8
     @arrival >= 0
-      and (span.to == 0
+      and (span.has_no_writes()
         or (span.job.workload == :historian
           and @arrival % lap == (page - control.page_count) * 8
           and @arrival - lap + 8 <= done <= @arrival + lap
@@ -138,7 +146,7 @@ pub HistorianWriter is Writer {
       (@arrival, @record) = (@arrival + lap, 0)
     }
 
-    proof if span.to > 0 { historian_waits(job, page, @arrival, reached, until) }
+    proof if not span.has_no_writes() { historian_waits(job, page, @arrival, reached, until) }
   }
 }
 
