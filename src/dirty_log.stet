@@ -1,7 +1,8 @@
 // Logs the pages that the background job writes, as a hypervisor's dirty log does.
 //
 // The log has one bit for each page, so that of 512 MiB is 16 KiB and stays in the nearest cache.
-// A tick costs time for its writes, and none for the pages that they leave alone.
+// Collecting a few writes takes time only for those. Once a scattered job's are many, with at least
+// one for every 16 pages, they're logged in whole sets, which also takes time for the guest's size.
 import parallel
 import ./control
 import ./job { Job }
@@ -48,7 +49,8 @@ pub fn DirtyLog.collect(edit self, job: Job, from: Size, to: Size, edit dirty: P
   count
 }
 
-// Logs each part of the writes in a set of its own, on all cores.
+// Cuts the writes into four parts, so that up to four cores can each log one in a set of its own.
+// It then goes over each whole set to join them.
 fn collect_many(job: Job, from: Size, to: Size, edit dirty: PageSet) -> Size {
   proved require job.is_scattered() and from <= to
   claim dirty.has_grown_from(old dirty)

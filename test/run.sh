@@ -27,8 +27,9 @@ expect 1 'the link failed in round 1' --cut-link-at 1s
 expect 1 'the link failed in the pause' --cut-link-at 2.472s
 expect 0 'usage' --help
 
-# These use all cores and real vectors, which the other tests don't. The answers are those of the
-# program before it was tuned.
+# These use all cores and real vectors, which the other tests don't. The first three answers are
+# those of the program before it was tuned. The flood's is newer: it's what the tuned program gave
+# once a hopeless round had to gain over 1%.
 expect 0 'Moved at 288.77s, in a pause of 9.499ms' --memory 512M --workload historian --bandwidth 100
 expect 0 'made 1,151,635 of its usual 1,220,100' --memory 512M --workload database --bandwidth 100
 expect 0 'made 3,527,801 of its usual 4,414,800' --memory 512M --workload camera --bandwidth 100
