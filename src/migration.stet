@@ -109,7 +109,7 @@ pub fn migrate(
 }
 
 // Copies round after round, until the guest has moved or has to stay. It's inline so that the
-// claims of `migrate` can be proved through it quickly, without being repeated here.
+// claims of `migrate` can be proved through it, without all being repeated here.
 inline fn run_rounds(
   edit plant: Plant,
   link: Link,
@@ -121,6 +121,9 @@ inline fn run_rounds(
 ) -> Outcome {
   proved require plant.selector == :original and plant.paused_for == 0s
   proved require pause_capacity(link, plant.tick, max_pause) >= control.pages_written_per_tick
+
+  // The prover is slow to find this one from `migrate`.
+  claim if result is :handed_over(_) { plant.has_exact_copy() }
 
   capacity = pause_capacity(link, plant.tick, max_pause)
   is_sure_to_fit =

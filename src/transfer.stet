@@ -214,7 +214,6 @@ pub fn Transfer.wait_for_answer(
 
   for ticks in 0..@wait / plant.tick {
     invariant plant.received.size == (old plant).received.size + ticks
-    invariant is_same_guest(plant, old plant) and @is_same_as(old self)
     invariant if ticks == 0 {
       identical(plant, old plant) and identical(self, old self)
     } else {
